@@ -1,0 +1,20 @@
+# Notes
+
+## Open questions about the spec
+- **How do the trials decide?** The spec doesn't say. Here every trial has to succeed without being
+  slow, and the first that doesn't reopens the breaker.
+- **Is a threshold a count or a rate?** "Too many" is read as a count, such as 5 of the last 20
+  calls. A rate would need a minimum number of calls too, and could be crossed by a good call.
+- **What is "allowed" a limit on?** Here it's all the trials of one round, and not only those that
+  are out at once, so a trial that has come back doesn't make room for another.
+
+## Rules that must always hold
+1. While the breaker is open, no call gets through, for the whole cool-down.
+2. While it tests recovery, no more trials get through than I allowed, and it closes only once all
+   of them have gone well.
+3. A result from before any change of state leaves the breaker untouched, even if it has since
+   closed again. No result counts twice.
+4. The breaker opens when too many recent calls failed or were slow, and not before. A good call
+   never opens it.
+5. Trials that never come back can't lock me out for good.
+6. The same events at the same times always give the same decisions.

@@ -1,0 +1,2 @@
+# breaker
+A circuit breaker, which stops a program from calling something that keeps failing.
