@@ -1,0 +1,25 @@
+// What a breaker's owner chooses, and which choices make sense.
+
+pub data Settings {
+  // Only this many of the latest results are recent.
+  window: Int = 20,
+  // The breaker opens when this many recent calls have failed.
+  failure_limit: Int = 10,
+}
+
+// Each case names the setting that's wrong.
+pub table InvalidSetting | requirement: Str {
+  window                 | "window must be at least 1"
+  failure_limit          | "failure_limit must be from 1 to window"
+}
+
+InvalidSetting is Shown {
+  fn text(self) -> Text { "the circuit breaker's {@requirement}" }
+}
+
+// A limit that's larger than the window could never be reached, so the breaker would guard nothing.
+internal fn Settings.problem(self) -> InvalidSetting? {
+  if @window < 1 { return :window }
+  if not 1 <= @failure_limit <= @window { return :failure_limit }
+  none
+}

@@ -1,0 +1,11 @@
+import breaker { InvalidSetting, Settings }
+import ./helpers { new_breaker }
+
+test "the default settings are valid" { _ = new_breaker(Settings {}) }
+
+test "a failure limit has to be one that the window can reach" {
+  expect new_breaker(Settings { window: each(0, -1) }) fails :window
+  expect new_breaker(Settings { window: 5, failure_limit: each(0, 6) }) fails :failure_limit
+}
+
+expect "{InvalidSetting.window}" == "the circuit breaker's window must be at least 1"
