@@ -1,11 +1,13 @@
 // A circuit breaker, which stops a program from calling something that keeps failing.
 //
-// Get a ticket from `ask`, make the call, and hand the ticket to `record` with the outcome.
+// Get a ticket from `ask`, make the call, and hand the ticket to `record` with the outcome. The
+// breaker never reads a clock, so each step takes the time, as from `Clock.monotonic()`.
 
 pub module
 
 import ./settings as config
 import ./tally { Tally }
+import ./trials { Trials }
 
 pub type Settings = config.Settings
 pub type InvalidSetting = config.InvalidSetting
@@ -13,16 +15,27 @@ pub type InvalidSetting = config.InvalidSetting
 // What an outcome says about the health of whatever was called.
 pub type Verdict = success | failure
 
-pub type State = closed | open
+// A breaker that's `closed` admits every call, one that's `open` admits none, and one that's
+// `half_open` admits a few trials to test recovery.
+pub type State = closed | open | half_open
 
-// Why a call may not be made.
-pub type Refusal = open
+// Why a call may not be made. `open` holds what's left of the cool-down.
+pub type Refusal = open(Duration) | trials_taken
+
+Refusal is Shown {
+  fn text(self) -> Text {
+    match self {
+      :open(left) => "the circuit breaker is open for another {left}"
+      :trials_taken => "the circuit breaker is waiting for the results of its trials"
+    }
+  }
+}
 
 // What became of a result. Only one that's `counted` changes the breaker.
 pub type Receipt = counted | late
 
 // Permission for one call. It can't be copied, so no result counts twice.
-pub unique type Ticket<Outcome> { period: Size }
+pub unique type Ticket<Outcome> { period: Size, issued_at: MonotonicTime }
 
 pub type Breaker<Outcome> {
   judge: fn(Outcome) -> Verdict,
@@ -30,10 +43,11 @@ pub type Breaker<Outcome> {
   phase: Phase,
   // Counts the changes of state, so that no two periods have the same number.
   period: Size = 0,
+  latest: MonotonicTime = MonotonicTime.distant_past(),
 }
 
-// A state, with what the breaker has learned since it began.
-type Phase = closed(Window) | open
+// A state, with what the breaker has learned since it began. `open` holds when it began.
+type Phase = closed(Window) | open(MonotonicTime) | half_open(Trials)
 
 type Window { calls: Size = 0, failures: Tally = Tally.new() }
 
@@ -46,17 +60,31 @@ pub fn Breaker.new(
   Breaker { judge, settings, phase: :closed(Window {}) }
 }
 
-pub fn Breaker.state(self) -> State {
+// Returns the state that `ask` would find at this time.
+pub fn Breaker.state(self, now: MonotonicTime) -> State {
   match @phase {
     :closed(_) => :closed
-    :open => :open
+    :open(since) => if @cool_down_left(since, @time_for(now)) > 0s { :open } else { :half_open }
+    :half_open(_) => :half_open
   }
 }
 
 // Asks for permission to make one call.
-pub fn Breaker.ask(edit self) -> Ticket<Outcome> fails Refusal {
-  if @phase is :open { fail :open }
-  Ticket { period: @period }
+pub fn Breaker.ask(edit self, now: MonotonicTime) -> Ticket<Outcome> fails Refusal {
+  time = @time_for(now)
+  @latest = time
+
+  if @phase is :open(since) {
+    left = @cool_down_left(since, time)
+    if left > 0s { fail :open(left) }
+    @enter(:half_open(Trials.new()))
+  }
+
+  if edit @phase is :half_open(trials) and not trials.admit(time, @settings.trials) {
+    fail :trials_taken
+  }
+
+  Ticket { period: @period, issued_at: time }
 }
 
 // Hands a ticket back, with the outcome of its call.
@@ -64,12 +92,35 @@ pub fn Breaker.record(
   edit self,
   take ticket: Ticket<Outcome>,
   outcome: Outcome,
+  now: MonotonicTime,
 ) -> ignorable Receipt {
   if ticket.period != @period { return :late }
 
+  time = @time_for(now)
   has_failed = @judge(outcome) is :failure
-  if edit @phase is :closed(window) and window.add(has_failed, @settings) { @enter(:open) }
+  match edit @phase {
+    :closed(window) => if window.add(has_failed, @settings) { @enter(:open(time)) }
+    :open(_) => panic("an open breaker issues no tickets")
+    :half_open(trials) => {
+      if has_failed {
+        @enter(:open(time))
+      } else {
+        trials.pass(ticket.issued_at)
+        if trials.passed == @settings.trials { @enter(:closed(Window {})) }
+      }
+    }
+  }
+
+  @latest = time
   :counted
+}
+
+// Callers that share a breaker may read the clock in one order and reach it in another, so an
+// earlier time counts as the latest one that the breaker has seen.
+fn Breaker.time_for(self, now: MonotonicTime) -> MonotonicTime { max(now, @latest) }
+
+fn Breaker.cool_down_left(self, since: MonotonicTime, time: MonotonicTime) -> Duration {
+  @settings.cool_down - (time - since)
 }
 
 // Every change of state goes through here, which makes all earlier tickets late.

@@ -5,12 +5,18 @@ pub data Settings {
   window: Int = 20,
   // The breaker opens when this many recent calls have failed.
   failure_limit: Int = 10,
+  // How long the breaker stays open before it tests recovery.
+  cool_down: Duration = 30s,
+  // How many calls it admits to test recovery. It closes once they have all gone well.
+  trials: Int = 3,
 }
 
 // Each case names the setting that's wrong.
 pub table InvalidSetting | requirement: Str {
   window                 | "window must be at least 1"
   failure_limit          | "failure_limit must be from 1 to window"
+  cool_down              | "cool_down can't be negative"
+  trials                 | "trials must be at least 1"
 }
 
 InvalidSetting is Shown {
@@ -21,5 +27,7 @@ InvalidSetting is Shown {
 internal fn Settings.problem(self) -> InvalidSetting? {
   if @window < 1 { return :window }
   if not 1 <= @failure_limit <= @window { return :failure_limit }
+  if @cool_down < 0s { return :cool_down }
+  if @trials < 1 { return :trials }
   none
 }

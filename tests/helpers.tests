@@ -7,7 +7,12 @@ pub fn judge(status: Int) -> Verdict {
 
 pub fn new_breaker(settings: Settings) -> Breaker<Int> { Breaker<Int>.new(judge, settings) }
 
-// Makes a call for each status, one after another.
-pub fn make_calls(edit circuit: Breaker<Int>, statuses: [Int]) {
-  for status in statuses { expect circuit.record(circuit.ask(), status) == :counted }
+pub fn at(elapsed: Duration) -> MonotonicTime { MonotonicTime.distant_past() + elapsed }
+
+// Makes a call for each status, one after another, which takes no time.
+pub fn make_calls(edit circuit: Breaker<Int>, statuses: [Int], elapsed: Duration = 0s) {
+  for status in statuses {
+    ticket = circuit.ask(at(elapsed))
+    expect circuit.record(ticket, status, at(elapsed)) == :counted
+  }
 }

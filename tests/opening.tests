@@ -1,36 +1,36 @@
 import breaker { Settings }
-import ./helpers { make_calls, new_breaker }
+import ./helpers { at, make_calls, new_breaker }
 
 test "it opens on the failure that reaches the limit" {
   var circuit = new_breaker(Settings { window: 5, failure_limit: 3 })
   make_calls(edit circuit, [500, 200, 503, 404])
-  expect circuit.state() == :closed
+  expect circuit.state(at(0s)) == :closed
   make_calls(edit circuit, [500])
-  expect circuit.state() == :open
-  expect circuit.ask() fails :open
+  expect circuit.state(at(0s)) == :open
+  expect circuit.ask(at(0s)) fails :open(30s)
 }
 
 test "failures that have left the window don't count" {
   var circuit = new_breaker(Settings { window: 3, failure_limit: 2 })
   make_calls(edit circuit, [500, 200, 200, 500, 200, 200, 500, 200])
-  expect circuit.state() == :closed
+  expect circuit.state(at(0s)) == :closed
   make_calls(edit circuit, [500])
-  expect circuit.state() == :open
+  expect circuit.state(at(0s)) == :open
 }
 
 test "a limit as large as the window means failures in a row" {
   var circuit = new_breaker(Settings { window: 3, failure_limit: 3 })
   make_calls(edit circuit, [500, 500, 200, 500, 500])
-  expect circuit.state() == :closed
+  expect circuit.state(at(0s)) == :closed
   make_calls(edit circuit, [500])
-  expect circuit.state() == :open
+  expect circuit.state(at(0s)) == :open
 }
 
 test "a result that arrives after the breaker has opened is late" {
   var circuit = new_breaker(Settings { failure_limit: 1 })
-  straggler = circuit.ask()
+  straggler = circuit.ask(at(0s))
   make_calls(edit circuit, [500])
   before = circuit
-  expect circuit.record(straggler, each(200, 500)) == :late
+  expect circuit.record(straggler, each(200, 500), at(1s)) == :late
   expect circuit == before
 }

@@ -8,4 +8,9 @@ test "a failure limit has to be one that the window can reach" {
   expect new_breaker(Settings { window: 5, failure_limit: each(0, 6) }) fails :failure_limit
 }
 
+test "recovery needs a trial, and a cool-down that isn't negative" {
+  expect new_breaker(Settings { trials: each(0, -1) }) fails :trials
+  expect new_breaker(Settings { cool_down: -1us }) fails :cool_down
+}
+
 expect "{InvalidSetting.window}" == "the circuit breaker's window must be at least 1"

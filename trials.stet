@@ -1,0 +1,23 @@
+// One round of trials, which decides whether a breaker closes.
+
+pub type Trials {
+  // When each trial that's still out was admitted, oldest first.
+  pub readonly pending: List<MonotonicTime> = [],
+  pub readonly passed: Size = 0,
+}
+
+pub fn Trials.new() -> Trials { Trials {} }
+
+// Returns false if the round already has all of its trials. One that has passed keeps its place.
+pub fn Trials.admit(edit self, now: MonotonicTime, allowed: Int) -> Bool {
+  if @passed + @pending.size >= allowed { return false }
+  @pending.push(now)
+  true
+}
+
+// Trials that were admitted at the same time are interchangeable, so the time identifies one.
+pub fn Trials.pass(edit self, admitted_at: MonotonicTime) {
+  index = @pending.find(admitted_at) else panic("the trial is pending")
+  _ = @pending.remove(index)
+  @passed += 1
+}
