@@ -62,17 +62,23 @@ pub fn Breaker.new(
 
 // Returns the state that `ask` would find at this time.
 pub fn Breaker.state(self, now: MonotonicTime) -> State {
-  match @phase {
-    :closed(_) => :closed
-    :open(since) => if @cool_down_left(since, @time_for(now)) > 0s { :open } else { :half_open }
-    :half_open(_) => :half_open
+  time = @time_for(now)
+  since = match @phase {
+    :closed(_) => return :closed
+    :open(opened_at) => opened_at
+    :half_open(_) => @trial_expired_at(time) else return :half_open
   }
+
+  if @cool_down_left(since, time) > 0s { :open } else { :half_open }
 }
 
 // Asks for permission to make one call.
 pub fn Breaker.ask(edit self, now: MonotonicTime) -> Ticket<Outcome> fails Refusal {
   time = @time_for(now)
   @latest = time
+
+  // The cool-down runs from the expiry, so it doesn't matter when anyone noticed it.
+  if @trial_expired_at(time) is some(expiry) { @enter(:open(expiry)) }
 
   if @phase is :open(since) {
     left = @cool_down_left(since, time)
@@ -94,9 +100,10 @@ pub fn Breaker.record(
   outcome: Outcome,
   now: MonotonicTime,
 ) -> ignorable Receipt {
-  if ticket.period != @period { return :late }
-
+  // An expiry ends the period even if no `ask` has noticed it yet.
   time = @time_for(now)
+  if ticket.period != @period or @trial_expired_at(time) is not none { return :late }
+
   has_failed = @judge(outcome) is :failure
   match edit @phase {
     :closed(window) => if window.add(has_failed, @settings) { @enter(:open(time)) }
@@ -118,6 +125,11 @@ pub fn Breaker.record(
 // Callers that share a breaker may read the clock in one order and reach it in another, so an
 // earlier time counts as the latest one that the breaker has seen.
 fn Breaker.time_for(self, now: MonotonicTime) -> MonotonicTime { max(now, @latest) }
+
+fn Breaker.trial_expired_at(self, time: MonotonicTime) -> MonotonicTime? {
+  :half_open(trials) = @phase else return none
+  trials.expired_at(time, @settings.trial_timeout)
+}
 
 fn Breaker.cool_down_left(self, since: MonotonicTime, time: MonotonicTime) -> Duration {
   @settings.cool_down - (time - since)

@@ -9,6 +9,8 @@ pub data Settings {
   cool_down: Duration = 30s,
   // How many calls it admits to test recovery. It closes once they have all gone well.
   trials: Int = 3,
+  // A trial that has been out for this long is abandoned, which reopens the breaker.
+  trial_timeout: Duration = 60s,
 }
 
 // Each case names the setting that's wrong.
@@ -17,6 +19,7 @@ pub table InvalidSetting | requirement: Str {
   failure_limit          | "failure_limit must be from 1 to window"
   cool_down              | "cool_down can't be negative"
   trials                 | "trials must be at least 1"
+  trial_timeout          | "trial_timeout must be positive"
 }
 
 InvalidSetting is Shown {
@@ -29,5 +32,6 @@ internal fn Settings.problem(self) -> InvalidSetting? {
   if not 1 <= @failure_limit <= @window { return :failure_limit }
   if @cool_down < 0s { return :cool_down }
   if @trials < 1 { return :trials }
+  if @trial_timeout <= 0s { return :trial_timeout }
   none
 }

@@ -15,6 +15,12 @@ pub fn Trials.admit(edit self, now: MonotonicTime, allowed: Int) -> Bool {
   true
 }
 
+// Returns when the first trial expired, if any has been out for `timeout`.
+pub fn Trials.expired_at(self, now: MonotonicTime, timeout: Duration) -> MonotonicTime? {
+  oldest = try @pending.first()
+  if now - oldest >= timeout { oldest + timeout } else { none }
+}
+
 // Trials that were admitted at the same time are interchangeable, so the time identifies one.
 pub fn Trials.pass(edit self, admitted_at: MonotonicTime) {
   index = @pending.find(admitted_at) else panic("the trial is pending")

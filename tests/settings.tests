@@ -13,4 +13,8 @@ test "recovery needs a trial, and a cool-down that isn't negative" {
   expect new_breaker(Settings { cool_down: -1us }) fails :cool_down
 }
 
+test "a trial needs some time to come back" {
+  expect new_breaker(Settings { trial_timeout: each(0s, -1s) }) fails :trial_timeout
+}
+
 expect "{InvalidSetting.window}" == "the circuit breaker's window must be at least 1"

@@ -1,0 +1,58 @@
+import breaker { Breaker, Settings }
+import ./helpers { at, make_calls, new_breaker }
+
+// Returns a breaker that's ready for trials at 10s.
+fn opened() -> Breaker<Int> {
+  var circuit =
+    new_breaker(Settings { failure_limit: 1, cool_down: 10s, trials: 2, trial_timeout: 5s })
+  make_calls(edit circuit, [500])
+  circuit
+}
+
+test "an abandoned trial reopens the breaker at the moment that it expires" {
+  var circuit = opened()
+  _ = circuit.ask(at(10s))
+  expect circuit.state(at(15s - 1us)) == :half_open
+  expect circuit.state(at(15s)) == :open
+  expect circuit.ask(at(18s)) fails :open(7s)
+}
+
+test "a quiet spell can cover both the expiry and the cool-down" {
+  var circuit = opened()
+  _ = circuit.ask(at(10s))
+  expect circuit.state(at(25s)) == :half_open
+  make_calls(edit circuit, [200, 200], 25s)
+  expect circuit.state(at(25s)) == :closed
+}
+
+test "once a trial has expired, its whole round is late, though nobody has asked since" {
+  var circuit = opened()
+  first = circuit.ask(at(10s))
+  second = circuit.ask(at(14s))
+  before = circuit
+  expect circuit.record(second, each(200, 500), at(15s)) == :late
+  expect circuit.record(first, 200, at(15s)) == :late
+  expect circuit == before
+}
+
+test "each trial has its own time to come back" {
+  var circuit = opened()
+  first = circuit.ask(at(10s))
+  second = circuit.ask(at(14s))
+  expect circuit.record(first, 200, at(15s - 1us)) == :counted
+  expect circuit.record(second, 200, at(18s)) == :counted
+  expect circuit.state(at(18s)) == :closed
+}
+
+test "a round waits for as long as it takes its next trial to be asked for" {
+  var circuit = opened()
+  make_calls(edit circuit, [200], 10s)
+  make_calls(edit circuit, [200], 100h)
+  expect circuit.state(at(100h)) == :closed
+}
+
+test "a ticket from a closed breaker doesn't expire" {
+  var circuit = new_breaker(Settings {})
+  ticket = circuit.ask(at(0s))
+  expect circuit.record(ticket, 200, at(100h)) == :counted
+}
