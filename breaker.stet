@@ -6,10 +6,11 @@
 pub module
 
 import ./settings as config
-import ./tally { Tally }
 import ./trials { Trials }
+import ./window { Call, Window }
 
 pub type Settings = config.Settings
+pub type SlowCalls = config.SlowCalls
 pub type InvalidSetting = config.InvalidSetting
 
 // What an outcome says about the health of whatever was called.
@@ -49,15 +50,13 @@ pub type Breaker<Outcome> {
 // A state, with what the breaker has learned since it began. `open` holds when it began.
 type Phase = closed(Window) | open(MonotonicTime) | half_open(Trials)
 
-type Window { calls: Size = 0, failures: Tally = Tally.new() }
-
 // Returns a breaker that's closed. `judge` has to be a named function, since it's stored.
 pub fn Breaker.new(
   take judge: fn(Outcome) -> Verdict,
   settings: Settings = Settings {},
 ) -> Breaker<Outcome> fails InvalidSetting {
   if settings.problem() is some(problem) { fail problem }
-  Breaker { judge, settings, phase: :closed(Window {}) }
+  Breaker { judge, settings, phase: :closed(Window.new()) }
 }
 
 // Returns the state that `ask` would find at this time.
@@ -104,16 +103,21 @@ pub fn Breaker.record(
   time = @time_for(now)
   if ticket.period != @period or @trial_expired_at(time) is not none { return :late }
 
-  has_failed = @judge(outcome) is :failure
+  call = Call {
+    has_failed: @judge(outcome) is :failure,
+    // This goes by the caller's own time, so a wait to hand the ticket back doesn't make it slow.
+    is_slow: @settings.slow_calls is some(slow) and now - ticket.issued_at >= slow.duration,
+  }
+
   match edit @phase {
-    :closed(window) => if window.add(has_failed, @settings) { @enter(:open(time)) }
+    :closed(window) => if window.add(call, @settings) { @enter(:open(time)) }
     :open(_) => panic("an open breaker issues no tickets")
     :half_open(trials) => {
-      if has_failed {
+      if call.has_failed or call.is_slow {
         @enter(:open(time))
       } else {
         trials.pass(ticket.issued_at)
-        if trials.passed == @settings.trials { @enter(:closed(Window {})) }
+        if trials.passed == @settings.trials { @enter(:closed(Window.new())) }
       }
     }
   }
@@ -139,10 +143,4 @@ fn Breaker.cool_down_left(self, since: MonotonicTime, time: MonotonicTime) -> Du
 fn Breaker.enter(edit self, take phase: Phase) {
   @phase = phase
   @period += 1
-}
-
-// Counts a result, and returns whether it brought the recent calls to a limit.
-fn Window.add(edit self, has_failed: Bool, settings: Settings) -> Bool {
-  @calls += 1
-  has_failed and @failures.add(@calls, settings.window) >= settings.failure_limit
 }

@@ -5,6 +5,8 @@ pub data Settings {
   window: Int = 20,
   // The breaker opens when this many recent calls have failed.
   failure_limit: Int = 10,
+  // With none, no call is slow, since no default would suit both a sensor and a web service.
+  slow_calls: SlowCalls? = none,
   // How long the breaker stays open before it tests recovery.
   cool_down: Duration = 30s,
   // How many calls it admits to test recovery. It closes once they have all gone well.
@@ -13,10 +15,19 @@ pub data Settings {
   trial_timeout: Duration = 60s,
 }
 
+pub data SlowCalls {
+  // A call is slow if it takes at least this long, whatever its outcome.
+  duration: Duration,
+  // The breaker opens when this many recent calls were slow.
+  limit: Int,
+}
+
 // Each case names the setting that's wrong.
 pub table InvalidSetting | requirement: Str {
   window                 | "window must be at least 1"
   failure_limit          | "failure_limit must be from 1 to window"
+  slow_duration          | "slow_calls.duration must be positive"
+  slow_limit             | "slow_calls.limit must be from 1 to window"
   cool_down              | "cool_down can't be negative"
   trials                 | "trials must be at least 1"
   trial_timeout          | "trial_timeout must be positive"
@@ -30,6 +41,11 @@ InvalidSetting is Shown {
 internal fn Settings.problem(self) -> InvalidSetting? {
   if @window < 1 { return :window }
   if not 1 <= @failure_limit <= @window { return :failure_limit }
+  if @slow_calls is some(slow) {
+    if slow.duration <= 0s { return :slow_duration }
+    if not 1 <= slow.limit <= @window { return :slow_limit }
+  }
+
   if @cool_down < 0s { return :cool_down }
   if @trials < 1 { return :trials }
   if @trial_timeout <= 0s { return :trial_timeout }

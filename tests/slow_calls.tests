@@ -1,0 +1,68 @@
+import breaker { Breaker, Settings, SlowCalls }
+import ./helpers { at, make_calls, new_breaker }
+
+const settings = Settings {
+  window: 3,
+  failure_limit: 2,
+  slow_calls: SlowCalls { duration: 2s, limit: 2 },
+  cool_down: 10s,
+}
+
+fn make_call(edit circuit: Breaker<Int>, status: Int, start: Duration, end: Duration) {
+  ticket = circuit.ask(at(start))
+  expect circuit.record(ticket, status, at(end)) == :counted
+}
+
+test "slow calls open the breaker, even if they succeed" {
+  var circuit = new_breaker(settings)
+  make_call(edit circuit, 200, 0s, 2s)
+  make_call(edit circuit, 200, 2s, 4s - 1us)
+  expect circuit.state(at(4s)) == :closed
+  make_call(edit circuit, 200, 4s, 6s)
+  expect circuit.ask(at(6s)) fails :open(10s)
+}
+
+test "slow calls leave the window too" {
+  var circuit = new_breaker(settings)
+  make_call(edit circuit, 200, 0s, 2s)
+  make_calls(edit circuit, [200, 200], 2s)
+  make_call(edit circuit, 200, 2s, 4s)
+  expect circuit.state(at(4s)) == :closed
+}
+
+test "failures and slow calls aren't added together" {
+  var circuit = new_breaker(settings)
+  make_calls(edit circuit, [500])
+  make_call(edit circuit, 200, 0s, 2s)
+  expect circuit.state(at(2s)) == :closed
+}
+
+test "a slow failure counts toward both limits" {
+  var circuit = new_breaker(settings)
+  make_call(edit circuit, 500, 0s, 2s)
+  (status, end) = each((500, 2s), (200, 4s))
+  make_call(edit circuit, status, 2s, end)
+  expect circuit.state(at(4s)) == :open
+}
+
+test "a slow trial reopens the breaker" {
+  var circuit = new_breaker(settings)
+  make_calls(edit circuit, [500, 500])
+  make_call(edit circuit, 200, 10s, 12s)
+  expect circuit.ask(at(12s)) fails :open(10s)
+}
+
+test "a quick call isn't made slow by a wait to hand its ticket back" {
+  var circuit = new_breaker(settings)
+  ticket = circuit.ask(at(0s))
+  make_call(edit circuit, 200, 0s, 9s)
+  circuit.record(ticket, 200, at(1s))
+  expect circuit.state(at(9s)) == :closed
+}
+
+test "no call is slow unless the settings say so" {
+  var circuit = new_breaker(Settings { ..settings, slow_calls: none })
+  make_call(edit circuit, 200, 0s, 100h)
+  make_call(edit circuit, 200, 100h, 200h)
+  expect circuit.state(at(200h)) == :closed
+}

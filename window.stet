@@ -1,0 +1,23 @@
+// What a closed breaker remembers of recent calls, and when that's enough to open it.
+
+import ./settings { Settings }
+import ./tally { Tally }
+
+pub data Call { has_failed: Bool, is_slow: Bool }
+
+pub type Window { calls: Size = 0, failures: Tally = Tally.new(), slow_calls: Tally = Tally.new() }
+
+pub fn Window.new() -> Window { Window {} }
+
+// Counts a result, and returns whether it brought the recent calls to a limit.
+pub fn Window.add(edit self, call: Call, settings: Settings) -> Bool {
+  @calls += 1
+  has_too_many_failures =
+    call.has_failed and @failures.add(@calls, settings.window) >= settings.failure_limit
+
+  has_too_many_slow_calls = call.is_slow
+    and settings.slow_calls is some(slow)
+    and @slow_calls.add(@calls, settings.window) >= slow.limit
+
+  has_too_many_failures or has_too_many_slow_calls
+}
