@@ -110,7 +110,7 @@ pub fn Breaker.record(
   }
 
   match edit @phase {
-    :closed(window) => if window.add(call, @settings) { @enter(:open(time)) }
+    :closed(window) => if window.add(call, time, @settings) { @enter(:open(time)) }
     :open(_) => panic("an open breaker issues no tickets")
     :half_open(trials) => {
       if call.has_failed or call.is_slow {

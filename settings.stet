@@ -3,6 +3,8 @@
 pub data Settings {
   // Only this many of the latest results are recent.
   window: Int = 20,
+  // If this is set, a result also stops being recent once it's this old.
+  max_age: Duration? = none,
   // The breaker opens when this many recent calls have failed.
   failure_limit: Int = 10,
   // With none, no call is slow, since no default would suit both a sensor and a web service.
@@ -25,6 +27,7 @@ pub data SlowCalls {
 // Each case names the setting that's wrong.
 pub table InvalidSetting | requirement: Str {
   window                 | "window must be at least 1"
+  max_age                | "max_age must be positive"
   failure_limit          | "failure_limit must be from 1 to window"
   slow_duration          | "slow_calls.duration must be positive"
   slow_limit             | "slow_calls.limit must be from 1 to window"
@@ -40,6 +43,7 @@ InvalidSetting is Shown {
 // A limit that's larger than the window could never be reached, so the breaker would guard nothing.
 internal fn Settings.problem(self) -> InvalidSetting? {
   if @window < 1 { return :window }
+  if @max_age is some(age) and age <= 0s { return :max_age }
   if not 1 <= @failure_limit <= @window { return :failure_limit }
   if @slow_calls is some(slow) {
     if slow.duration <= 0s { return :slow_duration }

@@ -1,15 +1,27 @@
 // Counts the recent calls of one kind, such as those that failed.
 
-// Holds the numbers of the calls that were recent when the last one was added, oldest first. Other
-// calls aren't stored, so a wide window costs nothing while all goes well.
-pub type Tally { calls: Deque<Int> = Deque() }
+import ./settings { Settings }
+
+// Calls are numbered in the order that their results are counted.
+pub data Mark { number: Size, time: MonotonicTime }
+
+// Holds the calls that were recent when the last one was added, oldest first. Other calls aren't
+// stored, so a wide window costs nothing while all goes well.
+pub type Tally { marks: Deque<Mark> = Deque() }
 
 pub fn Tally.new() -> Tally { Tally {} }
 
-// Adds a call, and returns how many of the last `window` calls have been added, including this
-// one. Calls are numbered in the order that they're counted.
-pub fn Tally.add(edit self, call: Size, window: Size) -> Int {
-  @calls.push_back(call)
-  while @calls.first() is some(oldest) and call - oldest >= window { @calls.pop_front() }
-  @calls.size
+// Adds the newest call, and returns how many of those added are still recent, including this one.
+pub fn Tally.add(edit self, newest: Mark, settings: Settings) -> Int {
+  @marks.push_back(newest)
+  while @marks.first() is some(oldest) and not is_recent(oldest, newest, settings) {
+    @marks.pop_front()
+  }
+
+  @marks.size
+}
+
+fn is_recent(mark: Mark, newest: Mark, settings: Settings) -> Bool {
+  if settings.max_age is some(max_age) and newest.time - mark.time >= max_age { return false }
+  newest.number - mark.number < settings.window
 }

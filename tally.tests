@@ -1,13 +1,27 @@
+fn mark(number: Size, elapsed: Duration = 0s) -> Mark {
+  Mark { number, time: MonotonicTime.distant_past() + elapsed }
+}
+
 test "a call counts until the window has moved past it" {
+  settings = Settings { window: 3 }
   var tally = Tally.new()
-  expect tally.add(1, 3) == 1
-  expect tally.add(3, 3) == 2
-  expect tally.add(4, 3) == 2
-  expect tally.add(7, 3) == 1
+  expect tally.add(mark(1), settings) == 1
+  expect tally.add(mark(3), settings) == 2
+  expect tally.add(mark(4), settings) == 2
+  expect tally.add(mark(7), settings) == 1
+}
+
+test "a call counts until it reaches the maximum age" {
+  settings = Settings { max_age: 5s }
+  var tally = Tally.new()
+  expect tally.add(mark(1, 0s), settings) == 1
+  expect tally.add(mark(2, 5s - 1us), settings) == 2
+  expect tally.add(mark(3, 5s), settings) == 2
+  expect tally.add(mark(4, 10s), settings) == 1
 }
 
 test "calls that have left the window aren't kept" {
   var tally = Tally.new()
-  for call in 0..1000 { _ = tally.add(call, 10) }
-  expect tally.calls.size == 10
+  for number in 0..1000 { _ = tally.add(mark(number), Settings { window: 10 }) }
+  expect tally.marks.size == 10
 }

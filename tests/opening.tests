@@ -26,6 +26,23 @@ test "a limit as large as the window means failures in a row" {
   expect circuit.state(at(0s)) == :open
 }
 
+test "old failures count unless there's a maximum age" {
+  var circuit = new_breaker(Settings { failure_limit: 2 })
+  make_calls(edit circuit, [500])
+  make_calls(edit circuit, [500], 100h)
+  expect circuit.state(at(100h)) == :open
+}
+
+test "the widest window with a maximum age measures time alone" {
+  var circuit = new_breaker(Settings { window: Int.max_value(), max_age: 1m, failure_limit: 2 })
+  make_calls(edit circuit, [500])
+  make_calls(edit circuit, [500], 60s)
+  make_calls(edit circuit, List.filled(1000, 200), 61s)
+  expect circuit.state(at(61s)) == :closed
+  make_calls(edit circuit, [500], 119s)
+  expect circuit.state(at(119s)) == :open
+}
+
 test "a result that arrives after the breaker has opened is late" {
   var circuit = new_breaker(Settings { failure_limit: 1 })
   straggler = circuit.ask(at(0s))

@@ -8,6 +8,10 @@ test "a failure limit has to be one that the window can reach" {
   expect new_breaker(Settings { window: 5, failure_limit: each(0, 6) }) fails :failure_limit
 }
 
+test "a result has to be recent for some time" {
+  expect new_breaker(Settings { max_age: each(0s, -1s) }) fails :max_age
+}
+
 test "a slow call has to take some time" {
   slow_calls = SlowCalls { duration: each(0s, -1s), limit: 1 }
   expect new_breaker(Settings { slow_calls }) fails :slow_duration
