@@ -33,12 +33,15 @@ Refusal is Shown {
 }
 
 // What became of a result. Only one that's `counted` changes the breaker.
-pub type Receipt = counted | late
+// One that's `late` has a ticket from before a change of state, and one that's `foreign` has
+// another breaker's ticket.
+pub type Receipt = counted | late | foreign
 
 // Permission for one call. It can't be copied, so no result counts twice.
-pub unique type Ticket<Outcome> { period: Size, issued_at: MonotonicTime }
+pub unique type Ticket<Outcome> { breaker_id: Int, period: Size, issued_at: MonotonicTime }
 
 pub type Breaker<Outcome> {
+  id: Int,
   judge: fn(Outcome) -> Verdict,
   settings: Settings,
   phase: Phase,
@@ -51,12 +54,14 @@ pub type Breaker<Outcome> {
 type Phase = closed(Window) | open(MonotonicTime) | half_open(Trials)
 
 // Returns a breaker that's closed. `judge` has to be a named function, since it's stored.
+// Breakers with the same type of outcome can only tell their tickets apart if their ids differ.
 pub fn Breaker.new(
   take judge: fn(Outcome) -> Verdict,
   settings: Settings = Settings {},
+  id: Int = 0,
 ) -> Breaker<Outcome> fails InvalidSetting {
   if settings.problem() is some(problem) { fail problem }
-  Breaker { judge, settings, phase: :closed(Window.new()) }
+  Breaker { id, judge, settings, phase: :closed(Window.new()) }
 }
 
 // Returns the state that `ask` would find at this time.
@@ -89,7 +94,7 @@ pub fn Breaker.ask(edit self, now: MonotonicTime) -> Ticket<Outcome> fails Refus
     fail :trials_taken
   }
 
-  Ticket { period: @period, issued_at: time }
+  Ticket { breaker_id: @id, period: @period, issued_at: time }
 }
 
 // Hands a ticket back, with the outcome of its call.
@@ -99,6 +104,8 @@ pub fn Breaker.record(
   outcome: Outcome,
   now: MonotonicTime,
 ) -> ignorable Receipt {
+  if ticket.breaker_id != @id { return :foreign }
+
   // An expiry ends the period even if no `ask` has noticed it yet.
   time = @time_for(now)
   if ticket.period != @period or @trial_expired_at(time) is not none { return :late }
@@ -111,8 +118,10 @@ pub fn Breaker.record(
 
   match edit @phase {
     :closed(window) => if window.add(call, time, @settings) { @enter(:open(time)) }
-    :open(_) => panic("an open breaker issues no tickets")
+    // A ticket that this period didn't issue is from a breaker with the same id.
+    :open(_) => return :foreign
     :half_open(trials) => {
+      if not trials.pending.has(ticket.issued_at) { return :foreign }
       if call.has_failed or call.is_slow {
         @enter(:open(time))
       } else {

@@ -23,7 +23,9 @@ pub fn Trials.expired_at(self, now: MonotonicTime, timeout: Duration) -> Monoton
 
 // Trials that were admitted at the same time are interchangeable, so the time identifies one.
 pub fn Trials.pass(edit self, admitted_at: MonotonicTime) {
-  index = @pending.find(admitted_at) else panic("the trial is pending")
+  require @pending.has(admitted_at)
+
+  index = @pending.find(admitted_at) else never
   _ = @pending.remove(index)
   @passed += 1
 }
