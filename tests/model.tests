@@ -1,0 +1,166 @@
+// Compares the breaker with a slow model, which remembers every call and lets time pass a second at
+// a time. The model shares no code with the breaker.
+
+import breaker { Breaker, Receipt, Refusal, Settings, SlowCalls, State, Ticket }
+import random
+import ./helpers { at, new_breaker }
+
+data Result { time: Int, has_failed: Bool, is_slow: Bool }
+
+// A call stops being current at the next change of state.
+data ModelCall { started: Int, is_current: Bool = true, is_back: Bool = false }
+
+data Model {
+  settings: Settings,
+  state: State = :closed,
+  clock: Int = 0,
+  changed_at: Int = 0,
+  calls: List<ModelCall> = [],
+  results: List<Result> = [],
+}
+
+fn Model.change_to(edit self, state: State) {
+  @state = state
+  @changed_at = @clock
+  @results = []
+  for edit call in @calls { call.is_current = false }
+}
+
+fn Model.advance_to(edit self, now: Int) {
+  loop {
+    is_abandoned = @calls.any(
+      call => call.is_current
+        and not call.is_back
+        and @clock - call.started == @settings.trial_timeout.seconds()
+    )
+    if @state == :half_open and is_abandoned { @change_to(:open) }
+    if @state == :open and @cool_down_left() == 0s { @change_to(:half_open) }
+    if @clock >= now { return }
+    @clock += 1
+  }
+}
+
+fn Model.cool_down_left(self) -> Duration { @settings.cool_down - (@clock - @changed_at) * 1s }
+
+fn Model.state_at(self, now: Int) -> State {
+  var later = copy self
+  later.advance_to(now)
+  later.state
+}
+
+// Returns the number of the call.
+fn Model.ask(edit self, now: Int) -> Int fails Refusal {
+  @advance_to(now)
+  if @state == :open { fail :open(@cool_down_left()) }
+  if @state == :half_open and @calls.count(call => call.is_current) == @settings.trials {
+    fail :trials_taken
+  }
+
+  @calls.push(ModelCall { started: @clock })
+  @calls.size - 1
+}
+
+fn Model.record(edit self, number: Int, has_failed: Bool, now: Int) -> Receipt {
+  before = self
+  @advance_to(now)
+  if not @calls[number].is_current {
+    self = before
+    return :late
+  }
+
+  @calls[number].is_back = true
+  took = (now - @calls[number].started) * 1s
+  is_slow = @settings.slow_calls is some(slow) and took >= slow.duration
+  @results.push(Result { time: @clock, has_failed, is_slow })
+  if @state == :closed {
+    if @has_too_many() { @change_to(:open) }
+  } else if has_failed or is_slow {
+    @change_to(:open)
+  } else if @results.size == @settings.trials {
+    @change_to(:closed)
+  }
+
+  :counted
+}
+
+fn Model.has_too_many(self) -> Bool {
+  recent = @results.last_items(@settings.window)
+    .filter(each => (@clock - each.time) * 1s < (@settings.max_age else forever))
+  recent.count(each => each.has_failed) >= @settings.failure_limit
+    or (@settings.slow_calls is some(slow) and recent.count(each => each.is_slow) >= slow.limit)
+}
+
+// Small settings make ties and changes of state common.
+fn small_settings(edit rng: random.Rng) -> Settings {
+  window = 1 + rng.below(6)
+  max_age = (1 + rng.below(8)) * 1s
+  slow_calls = SlowCalls { duration: (1 + rng.below(4)) * 1s, limit: 1 + rng.below(window) }
+  Settings {
+    window,
+    max_age: if rng.below(2) == 0 { max_age } else { none },
+    failure_limit: 1 + rng.below(window),
+    slow_calls: if rng.below(2) == 0 { slow_calls } else { none },
+    cool_down: rng.below(4) * 1s,
+    trials: 1 + rng.below(3),
+    trial_timeout: (1 + rng.below(5)) * 1s,
+  }
+}
+
+// Runs random events through both, and returns the changes of state that it saw.
+fn compare_with_model(seed: u64) -> Set<(State, State)> {
+  var rng = random.new(seed)
+  settings = small_settings(edit rng)
+  var circuit = new_breaker(settings), model = Model { settings }
+  var tickets = List<Ticket<Int>>(), numbers = List<Int>(), now = 0
+  var state = State.closed, changes = Set<(State, State)>()
+
+  for _ in 0..150 {
+    match rng.below(10) {
+      0..=3 => ask_both(edit circuit, edit model, now, edit tickets, edit numbers)
+      4..=7 => if not tickets.is_empty() {
+        index = rng.below(tickets.size)
+        has_failed = rng.below(3) == 0
+        receipt =
+          circuit.record(tickets.remove(index), if has_failed { 500 } else { 200 }, at(now * 1s))
+        expect receipt == model.record(numbers.remove(index), has_failed, now)
+      }
+      // Time mostly goes forward.
+      else => now = max(now + rng.below(5) - 1, 0)
+    }
+
+    expect circuit.state(at(now * 1s)) == model.state_at(now)
+    if model.state_at(now) != state { changes.add((state, model.state_at(now))) }
+    state = model.state_at(now)
+  }
+
+  changes
+}
+
+fn ask_both(
+  edit circuit: Breaker<Int>,
+  edit model: Model,
+  now: Int,
+  edit tickets: List<Ticket<Int>>,
+  edit numbers: List<Int>,
+) {
+  number = model.ask(now) catch expected {
+    _ = circuit.ask(at(now * 1s)) catch refusal {
+      expect refusal == expected
+      return
+    }
+
+    panic("the breaker admitted a call that the model refused")
+  }
+
+  numbers.push(number)
+  tickets.push(circuit.ask(at(now * 1s)))
+}
+
+test "it makes the same decisions as the model" (seed: u64) { _ = compare_with_model(seed) }
+
+test "the comparison reaches every change of state" {
+  var changes = Set<(State, State)>()
+  for seed in 0..200 { changes.add_all(compare_with_model(u64(seed))) }
+  expect changes.has((:closed, :open)) and changes.has((:open, :half_open))
+  expect changes.has((:half_open, :open)) and changes.has((:half_open, :closed))
+}
