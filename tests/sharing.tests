@@ -1,0 +1,48 @@
+import breaker { Breaker, Receipt, Settings }
+import cores
+import tasks
+import ./helpers { at, make_calls, new_breaker }
+
+locked port Circuit = Breaker<Int> { ask, record, state }
+
+const settings = Settings { failure_limit: 2, cool_down: 10s, trials: 3 }
+
+// Returns none if the call was refused.
+fn try_call(status: Int, now: MonotonicTime) -> Receipt? {
+  ticket = Circuit.ask(now) catch _ { return none }
+  _ = tasks.sleep(1s)
+  Circuit.record(ticket, status, now + 1s)
+}
+
+test "of many failing calls that are out together, only those before the opening count" {
+  with Circuit = new_breaker(settings) {
+    receipts = simulate(only: [], () => tasks.map_index(6, _ => try_call(500, at(0s))))
+    counted = receipts.count(receipt => receipt == :counted)
+    expect counted == 2 and not receipts.has(:foreign)
+    expect Circuit.state(at(11s - 1us)) == :open and Circuit.state(at(11s)) == :half_open
+  }
+}
+
+test "cores that rush in after the cool-down get just the allowed trials" {
+  var circuit = new_breaker(settings)
+  make_calls(edit circuit, [500, 500])
+  with Circuit = take circuit {
+    admitted = simulate(only: [], () => cores.map([10s, 11s, 12s, 13s, 14s, 15s], elapsed => {
+      _ = Circuit.ask(at(elapsed)) catch :trials_taken { return false }
+      true
+    }))
+
+    expect admitted.count(each => each) == 3
+  }
+}
+
+test "one bad trial reopens the breaker, however it races with the good ones" {
+  var circuit = new_breaker(settings)
+  make_calls(edit circuit, [500, 500])
+  with Circuit = take circuit {
+    receipts =
+      simulate(only: [], () => cores.map([200, 500, 200], status => try_call(status, at(10s))))
+    expect receipts[1] == :counted
+    expect Circuit.state(at(11s)) == :open
+  }
+}
