@@ -1,0 +1,42 @@
+import breaker { Settings, SlowCalls }
+import ./helpers { at, make_calls, new_breaker }
+
+const end_of_time = MonotonicTime.distant_future()
+const longest = end_of_time - MonotonicTime.distant_past()
+
+test "a cool-down that would end after the last possible time isn't cut short" {
+  var circuit = new_breaker(Settings { failure_limit: 1, cool_down: 30s })
+  make_calls(edit circuit, [500], longest - 1s)
+  expect circuit.ask(end_of_time) fails :open(29s)
+}
+
+test "a trial that would expire after the last possible time still counts" {
+  var circuit = new_breaker(Settings { failure_limit: 1, trials: 1 })
+  make_calls(edit circuit, [500])
+  make_calls(edit circuit, [200], longest)
+  expect circuit.state(end_of_time) == :closed
+}
+
+test "the largest settings work" {
+  most = Int.max_value()
+  var circuit = new_breaker(Settings {
+    window: most,
+    max_age: longest,
+    failure_limit: most,
+    slow_calls: SlowCalls { duration: longest, limit: 1 },
+    cool_down: longest,
+    trials: most,
+    trial_timeout: longest,
+  })
+
+  ticket = circuit.ask(at(0s))
+  circuit.record(ticket, 500, end_of_time)
+  expect circuit.ask(end_of_time) fails :open(longest)
+}
+
+test "a result that's dated before its ticket isn't slow" {
+  var circuit = new_breaker(Settings { slow_calls: SlowCalls { duration: 1s, limit: 1 } })
+  ticket = circuit.ask(end_of_time)
+  expect circuit.record(ticket, 200, at(0s)) == :counted
+  expect circuit.state(end_of_time) == :closed
+}
