@@ -49,6 +49,7 @@ pub type Breaker<Outcome> {
   period: Size = 0,
   latest: MonotonicTime = MonotonicTime.distant_past(),
 }
+  claim if @phase is :closed(window) { window.is_valid_at(@latest, @settings) }
 
 // A state, with what the breaker has learned since it began. `open` holds when it began.
 type Phase = closed(Window) | open(MonotonicTime) | half_open(Trials)
@@ -109,7 +110,9 @@ pub fn Breaker.record(
   // An expiry ends the period even if no `ask` has noticed it yet.
   time = @time_for(now)
   if ticket.period != @period or @trial_expired_at(time) is not none { return :late }
+  if not @could_have_issued(ticket) { return :foreign }
 
+  @latest = time
   call = Call {
     has_failed: @judge(outcome) is :failure,
     // This goes by the caller's own time, so a wait to hand the ticket back doesn't make it slow.
@@ -118,10 +121,8 @@ pub fn Breaker.record(
 
   match edit @phase {
     :closed(window) => if window.add(call, time, @settings) { @enter(:open(time)) }
-    // A ticket that this period didn't issue is from a breaker with the same id.
-    :open(_) => return :foreign
+    :open(_) => never
     :half_open(trials) => {
-      if not trials.pending.has(ticket.issued_at) { return :foreign }
       if call.has_failed or call.is_slow {
         @enter(:open(time))
       } else {
@@ -131,8 +132,17 @@ pub fn Breaker.record(
     }
   }
 
-  @latest = time
   :counted
+}
+
+// A ticket that has this period's number, but that it didn't issue, is from a breaker with the same
+// id.
+fn Breaker.could_have_issued(self, ticket: Ticket<Outcome>) -> Bool {
+  match @phase {
+    :closed(_) => true
+    :open(_) => false
+    :half_open(trials) => trials.pending.has(ticket.issued_at)
+  }
 }
 
 // Callers that share a breaker may read the clock in one order and reach it in another, so an
@@ -150,6 +160,8 @@ fn Breaker.cool_down_left(self, since: MonotonicTime, time: MonotonicTime) -> Du
 
 // Every change of state goes through here, which makes all earlier tickets late.
 fn Breaker.enter(edit self, take phase: Phase) {
+  proved require if phase is :closed(window) { window.is_valid_at(@latest, @settings) }
+
   @phase = phase
   @period += 1
 }

@@ -7,10 +7,21 @@ pub data Call { has_failed: Bool, is_slow: Bool }
 
 pub type Window { calls: Size = 0, failures: Tally = Tally.new(), slow_calls: Tally = Tally.new() }
 
-pub fn Window.new() -> Window { Window {} }
+pub fn Window.new() -> Window {
+  claim result.is_empty()
+
+  Window {}
+}
 
 // Counts a result, and returns whether it brought the recent calls to a limit.
 pub fn Window.add(edit self, call: Call, time: MonotonicTime, settings: Settings) -> Bool {
+  proved require @is_valid_at(time, settings)
+  proved require if call.is_slow { settings.slow_calls is not none }
+
+  claim @has_added(old self, call, time)
+  claim result == @has_reached_limit(call, time, settings)
+  claim @is_valid_at(time, settings)
+
   @calls += 1
   mark = Mark { number: @calls, time }
   has_too_many_failures =
@@ -20,4 +31,36 @@ pub fn Window.add(edit self, call: Call, time: MonotonicTime, settings: Settings
     and @slow_calls.add(mark, settings) >= slow.limit
 
   has_too_many_failures or has_too_many_slow_calls
+}
+
+// The claims are written in terms of these definitions, which are never compiled.
+
+pub spec fn Window.is_empty(self) -> Bool {
+  @calls == 0 and @failures.history.is_empty() and @slow_calls.history.is_empty()
+}
+
+// Whether this is `before` with one more result.
+pub spec fn Window.has_added(self, before: Window, call: Call, time: MonotonicTime) -> Bool {
+  mark = Mark { number: @calls, time }
+  @calls == before.calls + 1
+    and @failures.history
+      == (if call.has_failed { before.failures.history + [mark] } else { before.failures.history })
+    and @slow_calls.history
+      == (if call.is_slow { before.slow_calls.history + [mark] } else { before.slow_calls.history })
+}
+
+pub spec fn Window.has_reached_limit(
+  self,
+  call: Call,
+  time: MonotonicTime,
+  settings: Settings,
+) -> Bool {
+  (call.has_failed and @failures.count_recent(@calls, time, settings) >= settings.failure_limit)
+    or (call.is_slow
+      and settings.slow_calls is some(slow)
+      and @slow_calls.count_recent(@calls, time, settings) >= slow.limit)
+}
+
+pub spec fn Window.is_valid_at(self, time: MonotonicTime, settings: Settings) -> Bool {
+  @failures.is_valid_at(@calls, time, settings) and @slow_calls.is_valid_at(@calls, time, settings)
 }
