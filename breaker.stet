@@ -49,7 +49,11 @@ pub type Breaker<Outcome> {
   period: Size = 0,
   latest: MonotonicTime = MonotonicTime.distant_past(),
 }
-  claim if @phase is :closed(window) { window.is_valid_at(@latest, @settings) }
+  claim @settings.problem() is none
+  claim @allows(@phase)
+  claim every method {
+    @id == old @id and @settings == old @settings and identical(@judge, old @judge)
+  }
 
 // A state, with what the breaker has learned since it began. `open` holds when it began.
 type Phase = closed(Window) | open(MonotonicTime) | half_open(Trials)
@@ -61,12 +65,20 @@ pub fn Breaker.new(
   settings: Settings = Settings {},
   id: Int = 0,
 ) -> Breaker<Outcome> fails InvalidSetting {
+  claim fails == (settings.problem() is not none)
+  claim if succeeds {
+    result.settings == settings and result.phase is :closed(window) and window.is_empty()
+  }
+
   if settings.problem() is some(problem) { fail problem }
   Breaker { id, judge, settings, phase: :closed(Window.new()) }
 }
 
 // Returns the state that `ask` would find at this time.
 pub fn Breaker.state(self, now: MonotonicTime) -> State {
+  claim (result == :closed) == (@phase is :closed(_))
+  claim (result == :open) == @is_cooling_down(max(now, @latest))
+
   time = @time_for(now)
   since = match @phase {
     :closed(_) => return :closed
@@ -79,6 +91,37 @@ pub fn Breaker.state(self, now: MonotonicTime) -> State {
 
 // Asks for permission to make one call.
 pub fn Breaker.ask(edit self, now: MonotonicTime) -> Ticket<Outcome> fails Refusal {
+  spec before = old self
+  spec time_asked = max(now, before.latest)
+
+  claim @latest == time_asked and @state(now) == before.state(now)
+  claim match before.state(now) {
+    :closed => succeeds and @period == before.period and identical(@phase, before.phase)
+    :open => fails :open(_)
+    :half_open => if before.is_round_full(time_asked) {
+      fails :trials_taken and @period == before.period and identical(@phase, before.phase)
+    } else {
+      succeeds and @has_admitted_trial(before)
+    }
+  }
+
+  claim if succeeds {
+    result.breaker_id == @id and result.period == @period and result.issued_at == time_asked
+  }
+
+  // A refusal doesn't put off the end of the cool-down, or a trial's expiry.
+  claim if fails {
+    every later: MonotonicTime {
+      if later >= time_asked { @state(later) == before.state(later) }
+    }
+  }
+
+  // Nobody is locked out for good, whatever became of the trials.
+  claim if (now - before.latest).micros()
+      >= @settings.trial_timeout.micros() + @settings.cool_down.micros() {
+    succeeds
+  }
+
   time = @time_for(now)
   @latest = time
 
@@ -105,6 +148,30 @@ pub fn Breaker.record(
   outcome: Outcome,
   now: MonotonicTime,
 ) -> ignorable Receipt {
+  spec before = old self
+  spec time_back = max(now, before.latest)
+  spec seen = Call {
+    has_failed: before.judge(outcome) == :failure,
+    is_slow: before.settings.slow_calls is some(slow)
+      and now - (old ticket).issued_at >= slow.duration,
+  }
+
+  claim (result == :late)
+    == (ticket.breaker_id == @id
+      and (ticket.period != before.period or before.has_expired_trial(time_back)))
+  claim if ticket.breaker_id != @id { result == :foreign }
+  claim if result == :foreign {
+    ticket.breaker_id != @id or not before.could_have_issued(ticket)
+  }
+
+  claim if result == :counted { @latest == time_back } else { identical(self, before) }
+  claim if result == :counted { @has_counted(before, seen, ticket.issued_at) }
+
+  // A good call never opens it.
+  claim if not seen.has_failed and not seen.is_slow and @state(now) == :open {
+    before.state(now) == :open
+  }
+
   if ticket.breaker_id != @id { return :foreign }
 
   // An expiry ends the period even if no `ask` has noticed it yet.
@@ -125,9 +192,10 @@ pub fn Breaker.record(
     :half_open(trials) => {
       if call.has_failed or call.is_slow {
         @enter(:open(time))
+      } else if trials.passed + 1 == @settings.trials {
+        @enter(:closed(Window.new()))
       } else {
         trials.pass(ticket.issued_at)
-        if trials.passed == @settings.trials { @enter(:closed(Window.new())) }
       }
     }
   }
@@ -160,8 +228,82 @@ fn Breaker.cool_down_left(self, since: MonotonicTime, time: MonotonicTime) -> Du
 
 // Every change of state goes through here, which makes all earlier tickets late.
 fn Breaker.enter(edit self, take phase: Phase) {
-  proved require if phase is :closed(window) { window.is_valid_at(@latest, @settings) }
+  proved require @allows(phase)
 
   @phase = phase
   @period += 1
+}
+
+// The claims are written in terms of these definitions, which are never compiled.
+
+// Whether this is `before` with one more trial, which joins the round if one is still going on.
+spec fn Breaker.has_admitted_trial(self, before: Breaker<Outcome>) -> Bool {
+  :half_open(trials) = @phase else return false
+  if before.phase is :half_open(earlier) and not before.has_expired_trial(@latest) {
+    @period == before.period
+      and trials.passed == earlier.passed
+      and trials.pending == earlier.pending + [@latest]
+  } else {
+    @period > before.period and trials.passed == 0 and trials.pending == [@latest]
+  }
+}
+
+// Whether this is `before` with one more result.
+spec fn Breaker.has_counted(
+  self,
+  before: Breaker<Outcome>,
+  call: Call,
+  issued_at: MonotonicTime,
+) -> Bool {
+  is_same_period = @period == before.period
+  has_opened = @period > before.period and @phase is :open(since) and since == @latest
+  match before.phase {
+    :closed(earlier) => if earlier.reaches_limit_with(call, @latest, @settings) {
+      has_opened
+    } else {
+      is_same_period and @phase is :closed(window) and window.has_added(earlier, call, @latest)
+    }
+    :open(_) => false
+    :half_open(earlier) => if call.has_failed or call.is_slow {
+      has_opened
+    } else if earlier.passed + 1 == @settings.trials {
+      @period > before.period and @phase is :closed(window) and window.is_empty()
+    } else {
+      is_same_period and @phase is :half_open(trials) and trials.has_passed(earlier, issued_at)
+    }
+  }
+}
+
+// Whether a phase fits the settings, and holds no time later than the latest.
+spec fn Breaker.allows(self, phase: Phase) -> Bool {
+  match phase {
+    :closed(window) => window.is_valid_at(@latest, @settings)
+    :open(since) => since <= @latest
+    :half_open(trials) => trials.admitted() <= @settings.trials
+      and trials.passed < @settings.trials
+      and every admitted_at in trials.pending { admitted_at <= @latest }
+  }
+}
+
+spec fn Breaker.has_expired_trial(self, time: MonotonicTime) -> Bool {
+  @phase is :half_open(trials)
+    and any admitted_at in trials.pending { time - admitted_at >= @settings.trial_timeout }
+}
+
+// Whether less than a cool-down has passed since the breaker opened, or since a trial first
+// expired.
+spec fn Breaker.is_cooling_down(self, time: MonotonicTime) -> Bool {
+  match @phase {
+    :closed(_) => false
+    :open(since) => time - since < @settings.cool_down
+    :half_open(trials) => @has_expired_trial(time) and every admitted_at in trials.pending {
+      time - admitted_at - @settings.trial_timeout < @settings.cool_down
+    }
+  }
+}
+
+spec fn Breaker.is_round_full(self, time: MonotonicTime) -> Bool {
+  @phase is :half_open(trials)
+    and trials.admitted() == @settings.trials
+    and not @has_expired_trial(time)
 }

@@ -5,11 +5,16 @@ pub type Trials {
   pub readonly pending: List<MonotonicTime> = [],
   pub readonly passed: Size = 0,
 }
+  claim every i in 0..@pending.size {
+    every j in 0..i { @pending[j] <= @pending[i] }
+  }
 
 pub fn Trials.new() -> Trials { Trials {} }
 
 // Returns false if the round already has all of its trials. One that has passed keeps its place.
 pub fn Trials.admit(edit self, now: MonotonicTime, allowed: Int) -> Bool {
+  proved require every admitted_at in @pending { admitted_at <= now }
+
   if @passed + @pending.size >= allowed { return false }
   @pending.push(now)
   true
@@ -25,7 +30,20 @@ pub fn Trials.expired_at(self, now: MonotonicTime, timeout: Duration) -> Monoton
 pub fn Trials.pass(edit self, admitted_at: MonotonicTime) {
   require @pending.has(admitted_at)
 
+  claim @has_passed(old self, admitted_at)
+
   index = @pending.find(admitted_at) else never
   _ = @pending.remove(index)
   @passed += 1
 }
+
+// The claims are written in terms of these definitions, which are never compiled.
+
+// Whether this is `before`, once the trial that was admitted at that time has passed.
+pub spec fn Trials.has_passed(self, before: Trials, admitted_at: MonotonicTime) -> Bool {
+  @passed == before.passed + 1 and any i in 0..before.pending.size {
+    before.pending[i] == admitted_at and @pending == before.pending[..i] + before.pending[i + 1..]
+  }
+}
+
+pub spec fn Trials.admitted(self) -> Int { @passed + @pending.size }

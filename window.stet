@@ -15,11 +15,11 @@ pub fn Window.new() -> Window {
 
 // Counts a result, and returns whether it brought the recent calls to a limit.
 pub fn Window.add(edit self, call: Call, time: MonotonicTime, settings: Settings) -> Bool {
-  proved require @is_valid_at(time, settings)
+  proved require settings.problem() is none and @is_valid_at(time, settings)
   proved require if call.is_slow { settings.slow_calls is not none }
 
   claim @has_added(old self, call, time)
-  claim result == @has_reached_limit(call, time, settings)
+  claim result == (old self).reaches_limit_with(call, time, settings)
   claim @is_valid_at(time, settings)
 
   @calls += 1
@@ -49,16 +49,17 @@ pub spec fn Window.has_added(self, before: Window, call: Call, time: MonotonicTi
       == (if call.is_slow { before.slow_calls.history + [mark] } else { before.slow_calls.history })
 }
 
-pub spec fn Window.has_reached_limit(
+// Whether one more result would bring the recent failures or slow calls to their limit.
+pub spec fn Window.reaches_limit_with(
   self,
   call: Call,
   time: MonotonicTime,
   settings: Settings,
 ) -> Bool {
-  (call.has_failed and @failures.count_recent(@calls, time, settings) >= settings.failure_limit)
-    or (call.is_slow
-      and settings.slow_calls is some(slow)
-      and @slow_calls.count_recent(@calls, time, settings) >= slow.limit)
+  failures = @failures.count_recent(@calls + 1, time, settings) + 1
+  slow_calls = @slow_calls.count_recent(@calls + 1, time, settings) + 1
+  (call.has_failed and failures >= settings.failure_limit)
+    or (call.is_slow and settings.slow_calls is some(slow) and slow_calls >= slow.limit)
 }
 
 pub spec fn Window.is_valid_at(self, time: MonotonicTime, settings: Settings) -> Bool {
