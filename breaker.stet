@@ -5,6 +5,11 @@
 
 pub module
 
+part proved
+
+// A panic in a shared breaker would end the whole program.
+must only panic explicitly
+
 import ./settings as config
 import ./trials { Trials }
 import ./window { Call, Window }
