@@ -72,7 +72,11 @@ pub fn Breaker.new(
 ) -> Breaker<Outcome> fails InvalidSetting {
   claim fails == (settings.problem() is not none)
   claim if succeeds {
-    result.settings == settings and result.phase is :closed(window) and window.is_empty()
+    result.id == id
+      and identical(result.judge, old judge)
+      and result.settings == settings
+      and result.phase is :closed(window)
+      and window.is_empty()
   }
 
   if settings.problem() is some(problem) { fail problem }
@@ -165,8 +169,9 @@ pub fn Breaker.record(
     == (ticket.breaker_id == @id
       and (ticket.period != before.period or before.has_expired_trial(time_back)))
   claim if ticket.breaker_id != @id { result == :foreign }
-  claim if result == :foreign {
-    ticket.breaker_id != @id or not before.could_have_issued(ticket)
+  claim if result == :foreign and ticket.breaker_id == @id {
+    before.phase is :open(_)
+      or (before.phase is :half_open(trials) and not trials.pending.has(ticket.issued_at))
   }
 
   claim if result == :counted { @latest == time_back } else { identical(self, before) }
