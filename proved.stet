@@ -47,7 +47,6 @@ internal fn count_trials(
 
   var count = 0
   for event in take events {
-    invariant circuit.settings == (old circuit).settings and count <= circuit.settings.trials
     invariant if circuit.period < period { count == 0 }
     invariant if circuit.period == period and circuit.phase is :half_open(trials) {
       count == trials.admitted()

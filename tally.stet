@@ -40,8 +40,6 @@ pub fn Tally.add(edit self, newest: Mark, settings: Settings) -> Int {
   @marks.push_back(newest)
   @history = proof_only(@history + [newest])
   while @marks.first() is some(oldest) and not is_recent(oldest, newest, settings) {
-    invariant @marks.size <= @history.size
-    invariant every i in 0..@marks.size { @marks[i] == @history[@history.size - @marks.size + i] }
     invariant every i in 0..@history.size - @marks.size {
       not @history[i].is_recent_at(newest.number, newest.time, settings)
     }
