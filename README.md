@@ -1,2 +1,105 @@
 # breaker
-A circuit breaker, which stops a program from calling something that keeps failing.
+A circuit breaker, which stops a program from calling something that keeps failing. Ask it for a
+ticket, make the call, and hand the ticket back with the outcome. Outcomes are your own type, and you
+pass in the time, so the package uses no clock or other port, and the same events at the same times
+always give the same decisions.
+
+Add it with `stet add PATH_TO_THIS_FOLDER local/breaker`.
+
+```stet
+import local/breaker { Breaker, Settings, SlowCalls, Verdict }
+
+type Reply = paid | declined | unavailable
+
+// A declined card means that the provider is working.
+fn judge(reply: Reply) -> Verdict { if reply is :unavailable { :failure } else { :success } }
+
+// Stands in for the real call. Give that a timeout, so that a hang comes back as an outcome.
+fn charge() -> Reply { :unavailable }
+
+fn main() {
+  settings = Settings { failure_limit: 3, slow_calls: SlowCalls { duration: 2s, limit: 5 } }
+  var payments = Breaker<Reply>.new(judge, settings)
+
+  for order in 1..=5 {
+    ticket = payments.ask(Clock.monotonic()) catch refusal {
+      Console.print("order {order}: {refusal}")
+      continue
+    }
+
+    reply = charge()
+    payments.record(ticket, reply, Clock.monotonic())
+    Console.print("order {order}: {reply}")
+  }
+}
+```
+Three orders reach the provider, and the last two are refused. demo/main.stet follows a whole outage
+and the recovery.
+
+To share one breaker among tasks or cores, put it behind a port, and call `Payments.ask` and
+`Payments.record` inside `with Payments = Breaker<Reply>.new(judge, settings) { … }`. No lock is held
+during your own call.
+
+```stet
+locked port Payments = Breaker<Reply> { ask, record, state }
+```
+
+## Calls
+| Call | What it does |
+|-|-|
+| `Breaker<Outcome>.new(judge, settings, id)` | Returns a closed breaker, or fails with an `InvalidSetting`. `judge` is a named function that returns `:success` or `:failure`. The other two are optional. |
+| `ask(now)` | Returns a ticket. Or it fails with `:open(left)`, which holds the rest of the cool-down, or `:trials_taken`. |
+| `record(ticket, outcome, now)` | Uses the ticket up. Returns `:counted`, or else `:late` or `:foreign`, which change nothing. |
+| `state(now)` | Returns `:closed`, `:open` or `:half_open`, and changes nothing. |
+
+| Setting | Default | Meaning |
+|-|-|-|
+| `window` | 20 | Only this many of the latest results are recent. |
+| `max_age` | none | A result also stops being recent once it's this old. To go by time alone, set `window` to `Int.max_value()`. |
+| `failure_limit` | 10 | This many recent failures open the breaker. It can't be more than `window`, and if they're equal, it means failures in a row. |
+| `slow_calls` | none | A call that takes at least `duration` is slow, and `limit` recent ones open the breaker. A slow failure counts toward both limits. |
+| `cool_down` | 30s | How long it stays open. |
+| `trials` | 3 | How many calls it admits in each round of testing recovery. |
+| `trial_timeout` | 60s | A trial that's out for this long is abandoned. Make it longer than a healthy call takes, or the breaker can never close. |
+
+## How it behaves
+- **Closed,** it admits every call, until a result brings the recent failures or slow calls to their
+  limit.
+- **Open,** it admits nothing for the cool-down.
+- **Half open,** it admits `trials` calls in all. If each succeeds and isn't slow, it closes with an
+  empty window. The first that fails, is slow or is abandoned reopens it. After an abandoned trial,
+  the cool-down runs from the moment that it expired.
+- **A ticket counts only until the next change of state.** After that, its result is `:late`, even if
+  the breaker has closed again. A ticket can't be copied, but you may drop one. That counts for
+  nothing while the breaker is closed, and abandons a trial while it's half open.
+- **Time never goes backward.** A time before the latest `ask` or counted result is treated as that
+  latest time. Only a call's duration goes by the time that you give `record`, as it stands. To replay
+  a log or write a test, make times as `MonotonicTime.distant_past() + elapsed`.
+- **Give each breaker its own `id`** if tickets could get mixed up, as when you replace a breaker
+  while calls are out. Another id's ticket is `:foreign`. Without that, a breaker may count a ticket
+  from another that has the same type of outcome. A copy of a breaker is a separate breaker with the
+  same id.
+
+A breaker stores only its recent failures and slow calls, or its pending trials. Each call takes
+constant time (amortized), except that recording a trial looks through those that are pending.
+
+## What's proved
+These hold for any valid settings, and for times in any order.
+- Once it opens, it admits nothing until a whole cool-down has passed. While closed, it admits
+  everything.
+- A round admits no more than `trials` calls, and refuses none before that. It closes only when they
+  have all passed, and reopens on the first that fails, is slow or expires.
+- If the state changed while a call was out, its result is late and leaves the breaker exactly as it
+  was. So does a ticket with another id.
+- A closed breaker opens exactly when a result brings the recent failures or slow calls to their
+  limit. A good call never opens it.
+- Nobody is locked out for good: an `ask` succeeds if it comes `trial_timeout` plus `cool_down` after
+  the latest `ask` or counted result. A refusal never puts off an expiry or the end of a cool-down.
+
+The proofs are checked for the demo's outcome type and judge, and for a breaker whose outcomes are
+the verdicts themselves. The rules about many calls are in proved.stet. The compiler enforces that
+no ticket is used twice, and that nothing but the arguments affects a decision.
+
+Which settings are refused, the time left in a refusal, the messages and sharing through a port are
+only tested. The tests also compare the breaker with a slow model on random events. The counters of
+results and periods are checked for overflow at run time, and stop at 2^56.
