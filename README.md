@@ -36,9 +36,9 @@ fn main() {
 Three orders reach the provider, and the last two are refused. demo/main.stet follows a whole outage
 and the recovery.
 
-To share one breaker among tasks or cores, put it behind a port, and call `Payments.ask` and
-`Payments.record` inside `with Payments = Breaker<Reply>.new(judge, settings) { … }`. No lock is held
-during your own call.
+To share one breaker among tasks or cores, put it behind a port. Then write `Payments.ask(…)` and
+`_ = Payments.record(…)` inside `with Payments = Breaker<Reply>.new(judge, settings) { … }`. No lock
+is held during your own call.
 
 ```stet
 locked port Payments = Breaker<Reply> { ask, record, state }
