@@ -1,0 +1,53 @@
+#!/bin/sh
+# "No result counts twice" is the compiler's job, so no test or claim would notice if it stopped
+# holding. This checks that a user's program can't reuse, copy, forge or alter a ticket.
+set -eu
+
+program=tmp/misuse.stet
+mkdir -p tmp
+trap 'rm -f "$program"' EXIT
+
+# Checks a user's program that has asked for a ticket, and then runs the given lines.
+check() {
+  cat > "$program" <<END
+import breaker
+
+fn judge(verdict: breaker.Verdict) -> breaker.Verdict { verdict }
+
+fn main() {
+  var circuit = breaker.Breaker<breaker.Verdict>.new(judge)
+  now = Clock.monotonic()
+  var ticket = circuit.ask(now)
+$(printf '  %s\n' "$@")
+}
+END
+  report=$(stet check "$program" 2>&1)
+}
+
+# Expects the lines to be rejected with the given error, so that a typo in them can't pass.
+rejects() {
+  error=$1
+  shift
+  if check "$@" || ! echo "$report" | grep -q "error: $error:"; then
+    printf '%s\n' "expected the error $error for:" "$@" "$report"
+    exit 1
+  fi
+}
+
+hand_back='circuit.record(ticket, :failure, now)'
+
+check "$hand_back" || { printf '%s\n' "a proper use was rejected:" "$report"; exit 1; }
+
+rejects use-after-move "$hand_back" "$hand_back"
+rejects unmet-trait 'circuit.record(copy ticket, :failure, now)' "$hand_back"
+rejects private-field 'ticket = breaker.Ticket { breaker_id: 0, period: 0, issued_at: now }' "$hand_back"
+
+# Changing any one field could make a late, foreign or slow result pass for a good one.
+for change in 'breaker_id = 1' 'period = 1' 'issued_at = now'; do
+  rejects private-field "ticket.$change" "$hand_back"
+done
+
+# So could changing the breaker behind its methods' backs.
+for field in id judge settings phase period latest; do
+  rejects private-field 'other = circuit' "circuit.$field = other.$field" "$hand_back"
+done
