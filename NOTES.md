@@ -1,6 +1,14 @@
 # Notes
 
 ## Open questions about the spec
+- **May a late result reveal that a trial has expired?** The spec says that a late result leaves the
+  breaker untouched, and that an open breaker admits nothing. When a trial's result is the first to
+  find its round expired, keeping both to the letter is impossible: if nothing were stored, a result
+  with an earlier time could revive the round. Here the expiry is stored, as `ask` would store it, and
+  the result's own outcome and time are ignored.
+- **Should `state` settle an expiry too?** Here it only looks ahead. So it can say `:open` for 15s,
+  and a trial's result that's dated 14s can still arrive, count and keep the breaker from opening.
+  To rule that out, `state` would have to change the breaker.
 - **How do the trials decide?** The spec doesn't say. Here every trial has to succeed without being
   slow, and the first that doesn't reopens the breaker.
 - **Is a threshold a count or a rate?** "Too many" is read as a count, such as 5 of the last 20

@@ -49,8 +49,8 @@ locked port Payments = Breaker<Reply> { ask, record, state }
 |-|-|
 | `Breaker<Outcome>.new(judge, settings, id)` | Returns a closed breaker, or fails with an `InvalidSetting`. `judge` is a named function that returns `:success` or `:failure`. The other two are optional. |
 | `ask(now)` | Returns a ticket. Or it fails with `:open(left)`, which holds the rest of the cool-down, or `:trials_taken`. |
-| `record(ticket, outcome, now)` | Uses the ticket up. Returns `:counted`, or else `:late` or `:foreign`, which change nothing. |
-| `state(now)` | Returns `:closed`, `:open` or `:half_open`, and changes nothing. |
+| `record(ticket, outcome, now)` | Uses the ticket up. Returns `:counted`, or else `:late` or `:foreign`, and then the result is ignored. |
+| `state(now)` | Returns `:closed`, `:open` or `:half_open`, as `ask` would find it at that time. It changes nothing. |
 
 | Setting | Default | Meaning |
 |-|-|-|
@@ -69,12 +69,15 @@ locked port Payments = Breaker<Reply> { ask, record, state }
 - **Half open,** it admits `trials` calls in all. If each succeeds and isn't slow, it closes with an
   empty window. The first that fails, is slow or is abandoned reopens it. After an abandoned trial,
   the cool-down runs from the moment that it expired.
+- **An expiry is final once it's found,** by an `ask` or by the result of any trial in that round,
+  which is then `:late`. `state` only looks ahead: until then, a trial's result that's dated before
+  the expiry still counts, even if `state` has said `:open` for a later time.
 - **A ticket counts only until the next change of state.** After that, its result is `:late`, even if
   the breaker has closed again. A ticket can't be copied, but you may drop one. That counts for
   nothing while the breaker is closed, and abandons a trial while it's half open.
-- **Time never goes backward.** A time before the latest `ask` or counted result is treated as that
-  latest time. Only a call's duration goes by the time that you give `record`, as it stands. To replay
-  a log or write a test, make times as `MonotonicTime.distant_past() + elapsed`.
+- **Time never goes backward.** A time before the latest `ask`, counted result or final expiry is
+  treated as that latest time. Only a call's duration goes by the time that you give `record`, as it
+  stands. To replay a log or write a test, make times as `MonotonicTime.distant_past() + elapsed`.
 - **Give each breaker its own `id`** if tickets could get mixed up, as when you replace a breaker
   while calls are out. Another id's ticket is `:foreign`. Without that, a breaker may count a ticket
   from another that has the same type of outcome. A copy of a breaker is a separate breaker with the
@@ -90,7 +93,8 @@ These hold for any valid settings, and for times in any order.
 - A round admits no more than `trials` calls, and refuses none before that. It closes only when they
   have all passed, and reopens on the first that fails, is slow or expires.
 - If the state changed while a call was out, its result is late and leaves the breaker exactly as it
-  was. So does a ticket with another id.
+  was, except that an expiry that it's the first to find becomes final. A ticket with another id
+  changes nothing.
 - A closed breaker opens exactly when a result brings the recent failures or slow calls to their
   limit. A good call never opens it.
 - Nobody is locked out for good: an `ask` succeeds if it comes `trial_timeout` plus `cool_down` after

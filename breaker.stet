@@ -37,7 +37,7 @@ Refusal is Shown {
   }
 }
 
-// What became of a result. Only one that's `counted` changes the breaker.
+// What became of a result. Only one that's `counted` has any effect.
 // One that's `late` has a ticket from before a change of state, and one that's `foreign` has
 // another breaker's ticket.
 pub type Receipt = counted | late | foreign
@@ -132,10 +132,8 @@ pub fn Breaker.ask(edit self, now: MonotonicTime) -> Ticket<Outcome> fails Refus
   }
 
   time = @time_for(now)
+  if @trial_expired_at(time) is some(expiry) { @reopen_at(expiry) }
   @latest = time
-
-  // The cool-down runs from the expiry, so it doesn't matter when anyone noticed it.
-  if @trial_expired_at(time) is some(expiry) { @enter(:open(expiry)) }
 
   if @phase is :open(since) {
     left = @cool_down_left(since, time)
@@ -174,8 +172,20 @@ pub fn Breaker.record(
       or (before.phase is :half_open(trials) and not trials.pending.has(ticket.issued_at))
   }
 
-  claim if result == :counted { @latest == time_back } else { identical(self, before) }
-  claim if result == :counted { @has_counted(before, seen, ticket.issued_at) }
+  // A result that isn't counted has no effect, though a trial's may be the first to find an expiry.
+  claim if result == :counted {
+    @latest == time_back and @has_counted(before, seen, ticket.issued_at)
+  } else if result == :late and ticket.period == before.period {
+    @has_only_expired(before)
+  } else {
+    identical(self, before)
+  }
+
+  claim if result != :counted {
+    every later: MonotonicTime {
+      if later >= time_back { @state(later) == before.state(later) }
+    }
+  }
 
   // A good call never opens it.
   claim if not seen.has_failed and not seen.is_slow and @state(now) == :open {
@@ -183,10 +193,16 @@ pub fn Breaker.record(
   }
 
   if ticket.breaker_id != @id { return :foreign }
+  if ticket.period != @period { return :late }
 
-  // An expiry ends the period even if no `ask` has noticed it yet.
+  // An expiry ends the period even if no `ask` has noticed it yet. It has to be stored, or a result
+  // with an earlier time could still count in a round that this one was told is over.
   time = @time_for(now)
-  if ticket.period != @period or @trial_expired_at(time) is not none { return :late }
+  if @trial_expired_at(time) is some(expiry) {
+    @reopen_at(expiry)
+    return :late
+  }
+
   if not @could_have_issued(ticket) { return :foreign }
 
   @latest = time
@@ -236,7 +252,16 @@ fn Breaker.cool_down_left(self, since: MonotonicTime, time: MonotonicTime) -> Du
   @settings.cool_down - (time - since)
 }
 
-// Every change of state goes through here, which makes all earlier tickets late.
+// The cool-down runs from the expiry, so it doesn't matter who noticed it, or when.
+fn Breaker.reopen_at(edit self, expiry: MonotonicTime) {
+  proved require expiry >= @latest
+
+  @phase = :open(expiry)
+  @period += 1
+  @latest = expiry
+}
+
+// Every other change of state goes through here, which makes all earlier tickets late.
 fn Breaker.enter(edit self, take phase: Phase) {
   proved require @allows(phase)
 
@@ -284,14 +309,27 @@ spec fn Breaker.has_counted(
   }
 }
 
-// Whether a phase fits the settings, and holds no time later than the latest.
+// Whether this is `before` at the moment that its oldest trial expired.
+spec fn Breaker.has_only_expired(self, before: Breaker<Outcome>) -> Bool {
+  before.phase is :half_open(trials)
+    and trials.pending.first() is some(oldest)
+    and @latest - oldest == @settings.trial_timeout
+    and @period > before.period
+    and @phase is :open(since)
+    and since == @latest
+}
+
+// Whether a phase fits the settings, and holds no time later than the latest, and no trial that had
+// expired by then.
 spec fn Breaker.allows(self, phase: Phase) -> Bool {
   match phase {
     :closed(window) => window.is_valid_at(@latest, @settings)
     :open(since) => since <= @latest
     :half_open(trials) => trials.admitted() <= @settings.trials
       and trials.passed < @settings.trials
-      and every admitted_at in trials.pending { admitted_at <= @latest }
+      and every admitted_at in trials.pending {
+        0s <= @latest - admitted_at < @settings.trial_timeout
+      }
   }
 }
 

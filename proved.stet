@@ -60,7 +60,8 @@ internal fn count_trials(
 }
 
 // If the state changed at any point while a call was out, its result is late and changes nothing,
-// whatever the state is by then.
+// whatever the state is by then. If that change is an expiry that nothing else has found, the
+// breaker is left as it was at that expiry.
 internal fn ignores_late_result(
   edit circuit: Breaker<Verdict>,
   asked_at: MonotonicTime,
@@ -83,8 +84,14 @@ internal fn ignores_late_result(
     if circuit.state(circuit.latest) != first_state { has_changed = true }
   }
 
-  if circuit.state(back_at) != first_state { has_changed = true }
+  is_changed_by_then = circuit.state(back_at) != first_state
   spec before = circuit
   receipt = circuit.record(ticket, verdict, back_at)
-  proof_only(if has_changed { receipt == :late and identical(circuit, before) })
+  proof_only(
+    if has_changed {
+      receipt == :late and identical(circuit, before)
+    } else if is_changed_by_then {
+      receipt == :late and (identical(circuit, before) or circuit.has_only_expired(before))
+    }
+  )
 }

@@ -2,9 +2,9 @@ import breaker { Breaker, Settings }
 import ./helpers { at, make_calls, new_breaker }
 
 // Returns a breaker that's ready for trials at 10s.
-fn opened() -> Breaker<Int> {
+fn opened(trials: Int = 2) -> Breaker<Int> {
   var circuit =
-    new_breaker(Settings { failure_limit: 1, cool_down: 10s, trials: 2, trial_timeout: 5s })
+    new_breaker(Settings { failure_limit: 1, cool_down: 10s, trials, trial_timeout: 5s })
   make_calls(edit circuit, [500])
   circuit
 }
@@ -29,10 +29,40 @@ test "once a trial has expired, its whole round is late, though nobody has asked
   var circuit = opened()
   first = circuit.ask(at(10s))
   second = circuit.ask(at(14s))
-  before = circuit
-  expect circuit.record(second, each(200, 500), at(15s)) == :late
+
+  // The expiry is all that happens to it. Neither the outcomes nor their times leave a trace.
+  var expired = copy circuit
+  expect expired.ask(at(15s)) fails :open(10s)
+  expect circuit.record(second, each(200, 500), at(each(15s, 100h))) == :late
+  expect circuit == expired
   expect circuit.record(first, 200, at(15s)) == :late
+  expect circuit == expired
+}
+
+test "once a result has found a trial expired, one with an earlier time can't undo that" {
+  var circuit = opened(trials: 3)
+  first = circuit.ask(at(10s))
+  second = circuit.ask(at(14s))
+  expect circuit.state(at(15s)) == :open
+  expect circuit.record(second, 200, at(15s)) == :late
+  expect circuit.record(first, 200, at(14s)) == :late
+  expect circuit.ask(at(each(14s, 15s))) fails :open(10s)
+  expect circuit.ask(at(25s - 1us)) fails :open(1us)
+  _ = circuit.ask(at(25s))
+}
+
+test "neither a look at the state nor an older period's result makes a trial expire" {
+  var circuit =
+    new_breaker(Settings { failure_limit: 1, cool_down: 10s, trials: 1, trial_timeout: 5s })
+  straggler = circuit.ask(at(0s))
+  make_calls(edit circuit, [500])
+  trial = circuit.ask(at(10s))
+  before = circuit
+  expect circuit.state(at(15s)) == :open
+  expect circuit.record(straggler, each(200, 500), at(15s)) == :late
   expect circuit == before
+  expect circuit.record(trial, 200, at(14s)) == :counted
+  expect circuit.state(at(15s)) == :closed
 }
 
 test "each trial has its own time to come back" {

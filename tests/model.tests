@@ -61,12 +61,9 @@ fn Model.ask(edit self, now: Int) -> Int fails Refusal {
 }
 
 fn Model.record(edit self, number: Int, has_failed: Bool, now: Int) -> Receipt {
-  before = self
-  @advance_to(now)
-  if not @calls[number].is_current {
-    self = before
-    return :late
-  }
+  // A result only moves the time along for as long as its call is current.
+  while @calls[number].is_current and @clock < now { @advance_to(@clock + 1) }
+  if not @calls[number].is_current { return :late }
 
   @calls[number].is_back = true
   took = (now - @calls[number].started) * 1s

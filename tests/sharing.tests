@@ -46,3 +46,21 @@ test "one bad trial reopens the breaker, however it races with the good ones" {
     expect Circuit.state(at(11s)) == :open
   }
 }
+
+test "a trial that comes back just in time races with one that finds it expired" {
+  var circuit = new_breaker(Settings { ..settings, trial_timeout: 5s })
+  make_calls(edit circuit, [500, 500])
+  with Circuit = take circuit {
+    // Each core has a time to ask at, and then one to hand its ticket back at.
+    receipts = simulate(only: [], () => cores.map([(10s, 14s), (14s, 15s)], ((start, end)) => {
+      _ = tasks.sleep(start)
+      ticket = Circuit.ask(at(start))
+      _ = tasks.sleep(20s - start)
+      Circuit.record(ticket, 200, at(end))
+    }))
+
+    // Whichever gets there first settles it for both.
+    expect receipts[0] == receipts[1]
+    expect Circuit.state(at(15s)) == if receipts[0] == :late { :open } else { :half_open }
+  }
+}
