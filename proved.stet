@@ -24,15 +24,61 @@ internal fn admits_nothing_while_open(
   claim result
 
   :open(opened_at) = circuit.phase else return true
+  if circuit.latest - opened_at >= circuit.settings.cool_down { return true }
+  stays_open(edit circuit, opened_at, events)
+}
+
+// The same goes for an opening by a trial's expiry, whether or not anything has found it yet. Once
+// `first` is dated at or after the expiry, no other event can undo it, whatever its time.
+internal fn admits_nothing_after_expiry(
+  edit circuit: Breaker<Verdict>,
+  take first: Event,
+  take events: List<Event>,
+) -> Bool {
+  claim result
+
+  :half_open(trials) = circuit.phase else return true
+  oldest = trials.pending.first() else return true
+  timeout = circuit.settings.trial_timeout
+  is_after_expiry = match first {
+    :ask(now) => now - oldest >= timeout
+    :record(ticket, _, now) => ticket.breaker_id == circuit.id
+      and ticket.period == circuit.period
+      and now - oldest >= timeout
+  }
+
+  if not is_after_expiry or circuit.settings.cool_down == 0s { return true }
+  opened_at = oldest + timeout
+  if is_ask_after_cool_down(first, opened_at, circuit.settings) { return true }
+  if apply(edit circuit, first) is not none { return false }
+  stays_open(edit circuit, opened_at, events)
+}
+
+// Only the time of an `ask` can end the cool-down, and never that of a result.
+fn stays_open(
+  edit circuit: Breaker<Verdict>,
+  opened_at: MonotonicTime,
+  take events: List<Event>,
+) -> Bool {
+  proved require circuit.phase is :open(since) and since == opened_at
+  proved require circuit.latest - opened_at < circuit.settings.cool_down
+
+  claim result
+
   for event in take events {
     invariant circuit.phase is :open(since) and since == opened_at
+    invariant circuit.latest - opened_at < circuit.settings.cool_down
 
-    is_admitted = apply(edit circuit, event) is not none
-    if circuit.latest - opened_at >= circuit.settings.cool_down { return true }
-    if is_admitted { return false }
+    if is_ask_after_cool_down(event, opened_at, circuit.settings) { return true }
+    if apply(edit circuit, event) is not none { return false }
+    if circuit.state(opened_at) != :open { return false }
   }
 
   true
+}
+
+fn is_ask_after_cool_down(event: Event, opened_at: MonotonicTime, settings: Settings) -> Bool {
+  event is :ask(now) and now - opened_at >= settings.cool_down
 }
 
 // Returns how many trials were admitted in a period that hasn't begun yet.
@@ -94,4 +140,28 @@ internal fn ignores_late_result(
       receipt == :late and (identical(circuit, before) or circuit.has_only_expired(before))
     }
   )
+}
+
+// Once one ticket has been late, so is every other from that period or an earlier one, whatever
+// time it's handed back with.
+internal fn stays_late(
+  edit circuit: Breaker<Verdict>,
+  take first: Ticket<Verdict>,
+  take second: Ticket<Verdict>,
+  verdicts: (Verdict, Verdict),
+  times: (MonotonicTime, MonotonicTime),
+  take events: List<Event>,
+) -> Bool {
+  require second.breaker_id == circuit.id and second.period <= first.period <= circuit.period
+
+  claim result
+
+  if circuit.record(first, verdicts.0, times.0) != :late { return true }
+  for event in take events {
+    invariant circuit.id == second.breaker_id and circuit.period > second.period
+
+    _ = apply(edit circuit, event)
+  }
+
+  circuit.record(second, verdicts.1, times.1) == :late
 }
