@@ -118,6 +118,13 @@ pub fn Breaker.ask(edit self, now: MonotonicTime) -> Ticket<Outcome> fails Refus
     result.breaker_id == @id and result.period == @period and result.issued_at == time_asked
   }
 
+  // A caller who waits for the time that's left in a refusal finds the cool-down just over.
+  claim if fails :open(left) {
+    0s < left <= @settings.cool_down and every later: MonotonicTime {
+      if later >= time_asked { (@state(later) == :open) == (later - time_asked < left) }
+    }
+  }
+
   // A refusal doesn't put off the end of the cool-down, or a trial's expiry.
   claim if fails {
     every later: MonotonicTime {

@@ -165,3 +165,73 @@ internal fn stays_late(
 
   circuit.record(second, verdicts.1, times.1) == :late
 }
+
+// Refused asks and ignored results can't keep anyone out, however many there are. An `ask` is
+// admitted if it comes a trial's timeout and a cool-down after the last event that had an effect.
+internal fn is_never_locked_out(
+  edit circuit: Breaker<Verdict>,
+  take events: List<Event>,
+  now: MonotonicTime,
+) -> Bool {
+  claim result
+
+  if not has_waited(circuit, now) { return true }
+  for event in take events {
+    invariant circuit.admits_from(now)
+
+    match take event {
+      :ask(asked_at) => {
+        _ = circuit.ask(asked_at) catch _ { continue }
+        return true
+      }
+      :record(ticket, verdict, back_at) => {
+        if circuit.record(ticket, verdict, back_at) == :counted { return true }
+      }
+    }
+  }
+
+  _ = circuit.ask(now) catch _ { return false }
+  true
+}
+
+// Whatever has happened before, one round of good calls after that wait closes the breaker.
+internal fn can_always_recover(edit circuit: Breaker<Verdict>, now: MonotonicTime) -> Bool {
+  require circuit.judge(:success) == :success
+
+  claim result
+
+  if not has_waited(circuit, now) { return true }
+  for done in 0..circuit.settings.trials {
+    invariant circuit.judge(:success) == :success and circuit.latest <= now
+    invariant if done == 0 {
+      has_waited(circuit, now)
+    } else {
+      circuit.phase is :closed(_)
+        or (circuit.phase is :half_open(trials)
+          and trials.pending.is_empty()
+          and trials.passed >= done)
+    }
+
+    ticket = circuit.ask(now) catch _ { return false }
+    if circuit.record(ticket, :success, now) != :counted { return false }
+  }
+
+  circuit.state(now) == :closed
+}
+
+fn has_waited(circuit: Breaker<Verdict>, now: MonotonicTime) -> Bool {
+  (now - circuit.latest).micros()
+    >= circuit.settings.trial_timeout.micros() + circuit.settings.cool_down.micros()
+}
+
+// Whether the cool-down, or that after any trial's expiry, is over by this time.
+spec fn Breaker.admits_from(self, time: MonotonicTime) -> Bool {
+  match @phase {
+    :closed(_) => true
+    :open(since) => time - since >= @settings.cool_down
+    :half_open(trials) => every admitted_at in trials.pending {
+      (time - admitted_at).micros()
+        >= @settings.trial_timeout.micros() + @settings.cool_down.micros()
+    }
+  }
+}
