@@ -70,7 +70,9 @@ pub fn Breaker.new(
   settings: Settings = Settings {},
   id: Int = 0,
 ) -> Breaker<Outcome> fails InvalidSetting {
-  claim fails == (settings.problem() is not none)
+  // Every valid choice is accepted, and a refusal names a setting that really is wrong.
+  claim succeeds == settings.is_valid()
+  claim if fails InvalidSetting(setting) { not settings.meets_requirement(setting) }
   claim if succeeds {
     result.id == id
       and identical(result.judge, old judge)

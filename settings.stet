@@ -55,3 +55,23 @@ internal fn Settings.problem(self) -> InvalidSetting? {
   if @trial_timeout <= 0s { return :trial_timeout }
   none
 }
+
+// The claims are written in terms of these definitions, which are never compiled. They say what
+// each setting's message says, and share nothing with `problem`.
+
+internal spec fn Settings.is_valid(self) -> Bool {
+  every setting: InvalidSetting { @meets_requirement(setting) }
+}
+
+internal spec fn Settings.meets_requirement(self, setting: InvalidSetting) -> Bool {
+  match setting {
+    :window => @window >= 1
+    :max_age => if @max_age is some(age) { age > 0s }
+    :failure_limit => @failure_limit >= 1 and @failure_limit <= @window
+    :slow_duration => if @slow_calls is some(slow) { slow.duration > 0s }
+    :slow_limit => if @slow_calls is some(slow) { slow.limit >= 1 and slow.limit <= @window }
+    :cool_down => @cool_down >= 0s
+    :trials => @trials >= 1
+    :trial_timeout => @trial_timeout > 0s
+  }
+}

@@ -1,7 +1,39 @@
-import breaker { InvalidSetting, Settings, SlowCalls }
-import ./helpers { new_breaker }
+import breaker { Breaker, InvalidSetting, Settings, SlowCalls }
+import ./helpers { at, judge, make_calls, new_breaker }
 
 test "the default settings are valid" { _ = new_breaker(Settings {}) }
+
+test "the defaults are those in the README" {
+  documented = Settings {
+    window: 20,
+    max_age: none,
+    failure_limit: 10,
+    slow_calls: none,
+    cool_down: 30s,
+    trials: 3,
+    trial_timeout: 60s,
+  }
+
+  expect Settings {} == documented
+  expect Breaker<Int>.new(judge) == Breaker<Int>.new(judge, documented, id: 0)
+}
+
+test "the smallest settings are accepted, and work" {
+  var circuit = new_breaker(Settings {
+    window: 1,
+    max_age: 1us,
+    failure_limit: 1,
+    slow_calls: SlowCalls { duration: 1us, limit: 1 },
+    cool_down: 0s,
+    trials: 1,
+    trial_timeout: 1us,
+  })
+
+  make_calls(edit circuit, [500])
+  expect circuit.state(at(0s)) == :half_open
+  make_calls(edit circuit, [200])
+  expect circuit.state(at(0s)) == :closed
+}
 
 test "a failure limit has to be one that the window can reach" {
   expect new_breaker(Settings { window: each(0, -1) }) fails :window
@@ -31,4 +63,15 @@ test "a trial needs some time to come back" {
   expect new_breaker(Settings { trial_timeout: each(0s, -1s) }) fails :trial_timeout
 }
 
-expect "{InvalidSetting.window}" == "the circuit breaker's window must be at least 1"
+test "each message names its own setting, and what's allowed" {
+  expect InvalidSetting.all.map(setting => (setting.name, "{setting}")) == [
+    ("window", "the circuit breaker's window must be at least 1"),
+    ("max_age", "the circuit breaker's max_age must be positive"),
+    ("failure_limit", "the circuit breaker's failure_limit must be from 1 to window"),
+    ("slow_duration", "the circuit breaker's slow_calls.duration must be positive"),
+    ("slow_limit", "the circuit breaker's slow_calls.limit must be from 1 to window"),
+    ("cool_down", "the circuit breaker's cool_down can't be negative"),
+    ("trials", "the circuit breaker's trials must be at least 1"),
+    ("trial_timeout", "the circuit breaker's trial_timeout must be positive"),
+  ]
+}
