@@ -25,3 +25,13 @@ test "calls that have left the window aren't kept" {
   for number in 0..1000 { _ = tally.add(mark(number), Settings { window: 10 }) }
   expect tally.marks.size == 10
 }
+
+// Many tests compare whole breakers to show that nothing changed, which relies on this.
+test "tallies are equal only if they hold the same calls" {
+  var tally = Tally.new(), other = Tally.new()
+  _ = tally.add(mark(1), Settings {})
+  expect tally != other
+  second = each(mark(1), mark(2), mark(1, 1s))
+  _ = other.add(second, Settings {})
+  expect (tally == other) == (second == mark(1))
+}
