@@ -235,3 +235,40 @@ spec fn Breaker.admits_from(self, time: MonotonicTime) -> Bool {
     }
   }
 }
+
+// What an honest caller can do. A `hand_back` holds the position of a ticket that's still out.
+type Step = ask(MonotonicTime) | hand_back(Size, Verdict, MonotonicTime)
+
+// A breaker never takes its own ticket for another's, so each result is either counted or late.
+// That holds even for trials that were admitted at the same time, whose tickets are alike.
+internal fn knows_its_own_tickets(edit circuit: Breaker<Verdict>, steps: [Step]) -> Bool {
+  claim result
+
+  var out = List<Ticket<Verdict>>()
+  for step in steps {
+    invariant every ticket in out {
+      ticket.breaker_id == circuit.id and ticket.period <= circuit.period
+    }
+
+    invariant if circuit.phase is :open(_) {
+      every ticket in out { ticket.period < circuit.period }
+    }
+
+    invariant if circuit.phase is :half_open(trials) {
+      every time: MonotonicTime {
+        out.count(ticket => ticket.period == circuit.period and ticket.issued_at == time)
+          <= trials.pending.count(admitted_at => admitted_at == time)
+      }
+    }
+
+    match step {
+      :ask(now) => out.push(circuit.ask(now) catch _ { continue })
+      :hand_back(index, verdict, now) => {
+        if index >= out.size { continue }
+        if circuit.record(out.remove(index), verdict, now) == :foreign { return false }
+      }
+    }
+  }
+
+  true
+}
