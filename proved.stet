@@ -272,3 +272,26 @@ internal fn knows_its_own_tickets(edit circuit: Breaker<Verdict>, steps: [Step])
 
   true
 }
+
+// No valid settings leave a dead service unguarded. Whatever the window holds, `failure_limit`
+// failures in a row, with no time between them, open the breaker.
+internal fn opens_in_an_outage(edit circuit: Breaker<Verdict>, now: MonotonicTime) -> Bool {
+  require circuit.judge(:failure) == :failure and circuit.state(now) == :closed
+
+  claim result
+
+  limit = circuit.settings.failure_limit
+  spec time = max(now, circuit.latest)
+  for done in 0..limit {
+    invariant circuit.judge(:failure) == :failure and max(now, circuit.latest) == time
+    invariant done < limit
+      and circuit.phase is :closed(window)
+      and window.failures_after(limit - done, time, circuit.settings) >= done
+
+    ticket = circuit.ask(now) catch _ { return false }
+    circuit.record(ticket, :failure, now)
+    if circuit.phase is :open(_) { return true }
+  }
+
+  false
+}

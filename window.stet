@@ -62,6 +62,11 @@ pub spec fn Window.reaches_limit_with(
     or (call.is_slow and settings.slow_calls is some(slow) and slow_calls >= slow.limit)
 }
 
+// How many of the failures so far will still be recent after `more` results.
+pub spec fn Window.failures_after(self, more: Int, time: MonotonicTime, settings: Settings) -> Int {
+  @failures.count_recent(@calls + more, time, settings)
+}
+
 pub spec fn Window.is_valid_at(self, time: MonotonicTime, settings: Settings) -> Bool {
   @failures.is_valid_at(@calls, time, settings) and @slow_calls.is_valid_at(@calls, time, settings)
 }
