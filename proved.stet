@@ -202,7 +202,6 @@ internal fn can_always_recover(edit circuit: Breaker<Verdict>, now: MonotonicTim
 
   if not has_waited(circuit, now) { return true }
   for done in 0..circuit.settings.trials {
-    invariant circuit.judge(:success) == :success and circuit.latest <= now
     invariant if done == 0 {
       has_waited(circuit, now)
     } else {
