@@ -88,22 +88,34 @@ constant time (amortized), except that recording a trial looks through those tha
 
 ## What's proved
 These hold for any valid settings, and for times in any order.
-- Once it opens, it admits nothing until a whole cool-down has passed. While closed, it admits
-  everything.
+- Once it opens, it admits nothing until an `ask` is dated a whole cool-down later. That includes an
+  opening by a trial's expiry, from the first `ask` or result of that round that's dated at or after
+  the expiry. A refusal holds exactly the time that's left. While closed, it admits everything.
 - A round admits no more than `trials` calls, and refuses none before that. It closes only when they
   have all passed, and reopens on the first that fails, is slow or expires.
 - If the state changed while a call was out, its result is late and leaves the breaker exactly as it
-  was, except that an expiry that it's the first to find becomes final. A ticket with another id
-  changes nothing.
+  was, except that an expiry that it's the first to find becomes final. Once a ticket has been late,
+  so is every other from that period or an earlier one.
+- A ticket with another id changes nothing, and a breaker's own ticket is never `:foreign`.
 - A closed breaker opens exactly when a result brings the recent failures or slow calls to their
-  limit. A good call never opens it.
+  limit. A good call never opens it, and `failure_limit` failures in a row at one time always do.
 - Nobody is locked out for good: an `ask` succeeds if it comes `trial_timeout` plus `cool_down` after
-  the latest `ask` or counted result. A refusal never puts off an expiry or the end of a cool-down.
+  the latest `ask` or counted result. Refusals and late results can't put that off, and `trials` good
+  calls at that time leave the breaker closed.
+- `new` accepts every valid choice of settings and no other, and a refusal names a setting that's
+  wrong.
 
-The proofs are checked for the demo's outcome type and judge, and for a breaker whose outcomes are
-the verdicts themselves. The rules about many calls are in proved.stet. The compiler enforces that
-no ticket is used twice, and that nothing but the arguments affects a decision.
+The rules about many calls are in proved.stet. This is where the proofs stop:
+- `state` alone promises nothing about an expiry. After it has said `:open`, an `ask` or a result with
+  an earlier time can still find the round going on.
+- They're checked for the demo's outcome type and judge, and for a breaker whose outcomes are the
+  verdicts themselves. The rules about many calls use only the second.
+- They cover calls that return. Your judge may panic, and the counters of results and periods are
+  checked for overflow at run time, and stop at 2^56.
 
-Which settings are refused, the time left in a refusal, the messages and sharing through a port are
-only tested. The tests also compare the breaker with a slow model on random events. The counters of
-results and periods are checked for overflow at run time, and stop at 2^56.
+The compiler enforces that nothing but the arguments affects a decision, and that no ticket is used
+twice, copied, forged or altered. test/misuse.sh checks that it rejects each of those four.
+
+The defaults, the messages, sharing through a port, and that calls which have left the window aren't
+kept are only tested. The tests also compare the breaker with a slow model on random events. Nothing
+checks how long a call takes, though test/large.stet runs ten million of them.
