@@ -100,8 +100,8 @@ These hold for any valid settings, and for times in any order.
 - A closed breaker opens exactly when a result brings the recent failures or slow calls to their
   limit. A good call never opens it, and `failure_limit` failures in a row at one time always do.
 - Nobody is locked out for good: an `ask` succeeds if it comes `trial_timeout` plus `cool_down` after
-  the latest `ask` or counted result. Refusals and late results can't put that off, and `trials` good
-  calls at that time leave the breaker closed.
+  the latest `ask` or counted result. Refusals and late results can't put that off. And `trials`
+  good calls leave it closed, if they come together that long after anything last changed it.
 - `new` accepts every valid choice of settings and no other, and a refusal names a setting that's
   wrong.
 
