@@ -14,7 +14,8 @@ pub fn Window.new() -> Window {
 }
 
 // Counts a result, and returns whether it brought the recent calls to a limit.
-pub fn Window.add(edit self, call: Call, time: MonotonicTime, settings: Settings) -> Bool {
+// Without `inline`, test/large.stet takes about 1.3 times as long.
+pub inline fn Window.add(edit self, call: Call, time: MonotonicTime, settings: Settings) -> Bool {
   proved require settings.problem() is none and @is_valid_at(time, settings)
   proved require if call.is_slow { settings.slow_calls is not none }
 
