@@ -81,6 +81,11 @@ pub fn Breaker.new(
       and window.is_empty()
   }
 
+  // The rules about time start from `latest`, so it mustn't be ahead of any time that a caller has.
+  claim if succeeds {
+    every now: MonotonicTime { result.latest <= now }
+  }
+
   if settings.problem() is some(problem) { fail problem }
   Breaker { id, judge, settings, phase: :closed(Window.new()) }
 }
