@@ -186,6 +186,11 @@ pub fn Breaker.record(
       or (before.phase is :half_open(trials) and not trials.pending.has(ticket.issued_at))
   }
 
+  // A round is only decided by tickets that match a trial that's still out.
+  claim if result == :counted and before.phase is :half_open(trials) {
+    trials.pending.has(ticket.issued_at)
+  }
+
   // A result that isn't counted has no effect, though a trial's may be the first to find an expiry.
   claim if result == :counted {
     @latest == time_back and @has_counted(before, seen, ticket.issued_at)
