@@ -83,8 +83,9 @@ locked port Payments = Breaker<Reply> { ask, record, state }
   from another that has the same type of outcome. A copy of a breaker is a separate breaker with the
   same id.
 
-A breaker stores only its recent failures and slow calls, or its pending trials. Each call takes
-constant time (amortized), except that recording a trial looks through those that are pending.
+A breaker stores only failures and slow calls, or its pending trials. One that has left the window no
+longer counts, but is only dropped when the next of its kind arrives. Each call takes constant time
+(amortized), except that recording a trial looks through those that are pending.
 
 ## What's proved
 These hold for any valid settings, and for times in any order.
@@ -102,6 +103,8 @@ These hold for any valid settings, and for times in any order.
 - Nobody is locked out for good: an `ask` succeeds if it comes `trial_timeout` plus `cool_down` after
   the latest `ask` or counted result. Refusals and late results can't put that off. And `trials`
   good calls leave it closed, if they come together that long after anything last changed it.
+- However long it runs, it stores fewer failures and slow calls than their limits, and no more than
+  `trials` pending trials.
 - `new` accepts every valid choice of settings and no other, and a refusal names a setting that's
   wrong.
 
@@ -116,6 +119,6 @@ The rules about many calls are in proved.stet. This is where the proofs stop:
 The compiler enforces that nothing but the arguments affects a decision, and that no ticket is used
 twice, copied, forged or altered. test/misuse.sh checks that it rejects each of those four.
 
-The defaults, the messages, sharing through a port, and that calls which have left the window aren't
-kept are only tested. The tests also compare the breaker with a slow model on random events. Nothing
-checks how long a call takes, though test/large.stet runs ten million of them.
+The defaults, the messages and sharing through a port are only tested. The tests also compare the
+breaker with a slow model on random events. Nothing checks how long a call takes, though
+test/large.stet runs ten million of them.

@@ -59,6 +59,10 @@ pub type Breaker<Outcome> {
   claim every method {
     @id == old @id and @settings == old @settings and identical(@judge, old @judge)
   }
+  // Its memory doesn't grow with the number of calls.
+  claim every pub method {
+    if (old self).stores_less_than_limits() { @stores_less_than_limits() }
+  }
 
 // A state, with what the breaker has learned since it began. `open` holds when it began.
 type Phase = closed(Window) | open(MonotonicTime) | half_open(Trials)
@@ -79,6 +83,7 @@ pub fn Breaker.new(
       and result.settings == settings
       and result.phase is :closed(window)
       and window.is_empty()
+      and result.stores_less_than_limits()
   }
 
   // The rules about time start from `latest`, so it mustn't be ahead of any time that a caller has.
@@ -350,6 +355,10 @@ spec fn Breaker.allows(self, phase: Phase) -> Bool {
         0s <= @latest - admitted_at < @settings.trial_timeout
       }
   }
+}
+
+spec fn Breaker.stores_less_than_limits(self) -> Bool {
+  if @phase is :closed(window) { window.stores_less_than_limits(@settings) }
 }
 
 spec fn Breaker.has_expired_trial(self, time: MonotonicTime) -> Bool {

@@ -35,6 +35,7 @@ pub fn Tally.add(edit self, newest: Mark, settings: Settings) -> Int {
 
   claim @history == old @history + [newest]
   claim result == @count_recent(newest.number, newest.time, settings)
+  claim @stored() == result
   claim @is_valid_at(newest.number, newest.time, settings)
 
   @marks.push_back(newest)
@@ -70,6 +71,8 @@ fn is_recent(mark: Mark, newest: Mark, settings: Settings) -> Bool {
 pub spec fn Tally.count_recent(self, calls: Int, time: MonotonicTime, settings: Settings) -> Int {
   @history.count(mark => mark.is_recent_at(calls, time, settings))
 }
+
+pub spec fn Tally.stored(self) -> Int { @marks.size }
 
 // A call is recent if it's among the last `window` results, and younger than any maximum age.
 spec fn Mark.is_recent_at(self, calls: Int, time: MonotonicTime, settings: Settings) -> Bool {

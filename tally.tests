@@ -20,7 +20,7 @@ test "a call counts until it reaches the maximum age" {
   expect tally.add(mark(4, 10s), settings) == 1
 }
 
-test "calls that have left the window aren't kept" {
+test "adding a call drops those that have left the window" {
   var tally = Tally.new()
   for number in 0..1000 { _ = tally.add(mark(number), Settings { window: 10 }) }
   expect tally.marks.size == 10

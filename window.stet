@@ -22,6 +22,9 @@ pub inline fn Window.add(edit self, call: Call, time: MonotonicTime, settings: S
   claim @has_added(old self, call, time)
   claim result == (old self).reaches_limit_with(call, time, settings)
   claim @is_valid_at(time, settings)
+  claim if not result and (old self).stores_less_than_limits(settings) {
+    @stores_less_than_limits(settings)
+  }
 
   @calls += 1
   mark = Mark { number: @calls, time }
@@ -70,4 +73,9 @@ pub spec fn Window.failures_after(self, more: Int, time: MonotonicTime, settings
 
 pub spec fn Window.is_valid_at(self, time: MonotonicTime, settings: Settings) -> Bool {
   @failures.is_valid_at(@calls, time, settings) and @slow_calls.is_valid_at(@calls, time, settings)
+}
+
+pub spec fn Window.stores_less_than_limits(self, settings: Settings) -> Bool {
+  @failures.stored() < settings.failure_limit
+    and @slow_calls.stored() < (if settings.slow_calls is some(slow) { slow.limit } else { 1 })
 }
