@@ -1,6 +1,15 @@
 # Notes
 
 ## Open questions about the spec
+- **Should an `ask` with an old time be timed from that time?** Here it's timed from the latest time
+  that the breaker has seen, so a wait for a shared breaker isn't blamed on the call. But in a log
+  that's replayed call by call, 5s calls that began 1s apart all look like 1s calls after the first,
+  and never open it. The breaker can't tell the two apart, so timing from the caller's own time
+  would mend the replay, and make such a wait count as slow.
+- **Should a breaker recover from one time that's far ahead?** Here it doesn't. After a result that's
+  dated a year ahead, failures stop aging and no call is slow, and once it opens it refuses for that
+  year, saying each time that 30s are left. A real monotonic clock never does this. The alternative
+  is a setting for how far a time may fall behind, and an error beyond that.
 - **May a late result reveal that a trial has expired?** The spec says that a late result leaves the
   breaker untouched, and that an open breaker admits nothing. When a trial's result is the first to
   find its round expired, keeping both to the letter is impossible: if nothing were stored, a result

@@ -76,8 +76,12 @@ locked port Payments = Breaker<Reply> { ask, record, state }
   the breaker has closed again. A ticket can't be copied, but you may drop one. That counts for
   nothing while the breaker is closed, and abandons a trial while it's half open.
 - **Time never goes backward.** A time before the latest `ask`, counted result or final expiry is
-  treated as that latest time. Only a call's duration goes by the time that you give `record`, as it
-  stands. To replay a log or write a test, make times as `MonotonicTime.distant_past() + elapsed`.
+  treated as that latest time. So take all times from one clock: a single time that's far ahead stops
+  the breaker's time, and any cool-down, until the others catch up.
+- **A call is timed** from its `ask`, moved forward by that rule, to the time that you give `record`,
+  as it stands. So replay a log's asks and results in order of time, and not call by call, or slow
+  calls that overlap will look quick. In a replay or a test, make times as
+  `MonotonicTime.distant_past() + elapsed`.
 - **Give each breaker its own `id`** if tickets could get mixed up, as when you replace a breaker
   while calls are out. Another id's ticket is `:foreign`. Without that, a breaker may count a ticket
   from another that has the same type of outcome. A copy of a breaker is a separate breaker with the

@@ -40,3 +40,13 @@ test "a result that's dated before its ticket isn't slow" {
   expect circuit.record(ticket, 200, at(0s)) == :counted
   expect circuit.state(end_of_time) == :closed
 }
+
+// NOTES.md asks the owner about this.
+test "after one time that's far ahead, a cool-down only runs from that time" {
+  year = 365 * 24h
+  var circuit = new_breaker(Settings { failure_limit: 1, cool_down: 30s })
+  make_calls(edit circuit, [200], year)
+  make_calls(edit circuit, [500], 1s)
+  expect circuit.ask(at(each(31s, 100h, year))) fails :open(30s)
+  expect circuit.ask(at(year + 30s)) succeeds
+}

@@ -60,6 +60,15 @@ test "a quick call isn't made slow by a wait to hand its ticket back" {
   expect circuit.state(at(9s)) == :closed
 }
 
+// The breaker can't tell this from a log that's replayed call by call. NOTES.md asks the owner.
+test "a call is timed from the breaker's latest time, if its ask is dated before that" {
+  var circuit = new_breaker(settings)
+  make_call(edit circuit, 200, 0s, 9s)
+  end = each(11s - 1us, 11s)
+  make_call(edit circuit, 200, 1s, end)
+  expect circuit.state(at(end)) == if end == 11s { :open } else { :closed }
+}
+
 test "no call is slow unless the settings say so" {
   var circuit = new_breaker(Settings { ..settings, slow_calls: none })
   make_call(edit circuit, 200, 0s, 100h)
