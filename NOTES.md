@@ -1,6 +1,17 @@
 # Notes
 
 ## Open questions about the spec
+- **Should every breaker have to have its own id?** The spec says that a ticket counts only in the
+  period that issued it, but between breakers that's up to the user, since `id` defaults to 0. If a
+  breaker is replaced while calls are out, their failures can open the new one. And another breaker's
+  ticket can take a trial's place, so that the trial's failure is ignored and the breaker closes.
+  Without a port, the package can't make an id. It could require one, which breaks existing callers,
+  or draw one from `Random`, which needs a grant. Either way, copies would have to be forbidden.
+- **Should a call that hangs count as slow before it comes back?** Here only results count while the
+  breaker is closed, so 1,000 calls that never return leave it closed, and the user has to give each
+  a timeout. The alternative is to store every call that's out, and expire it as a trial expires.
+- **May the judge run under a shared breaker's lock?** Here `record` calls it, so its panic ends the
+  program. To avoid that, judging would have to be a separate step that the user calls first.
 - **Should an `ask` with an old time be timed from that time?** Here it's timed from the latest time
   that the breaker has seen, so a wait for a shared breaker isn't blamed on the call. But in a log
   that's replayed call by call, 5s calls that began 1s apart all look like 1s calls after the first,
@@ -24,6 +35,9 @@
   calls. A rate would need a minimum number of calls too, and could be crossed by a good call.
 - **What is "allowed" a limit on?** Here it's all the trials of one round, and not only those that
   are out at once, so a trial that has come back doesn't make room for another.
+- **Does a round have to cope with a huge number of trials?** Here the work grows with the square of
+  those that are out at once. 1,000 take no noticeable time, 100,000 take 1.5s and a million take
+  minutes. A sorted tree would mend that, at the cost of more code and proofs.
 
 ## Rules that must always hold
 1. While the breaker is open, no call gets through, for the whole cool-down.

@@ -38,7 +38,8 @@ and the recovery.
 
 To share one breaker among tasks or cores, put it behind a port. Then write `Payments.ask(…)` and
 `_ = Payments.record(…)` inside `with Payments = Breaker<Reply>.new(judge, settings) { … }`. No lock
-is held during your own call.
+is held during your own call. Your judge does run under the lock, so a panic in it ends the whole
+program, even from an isolated task.
 
 ```stet
 locked port Payments = Breaker<Reply> { ask, record, state }
@@ -83,16 +84,17 @@ locked port Payments = Breaker<Reply> { ask, record, state }
   calls that overlap will look quick. In a replay or a test, make times as
   `MonotonicTime.distant_past() + elapsed`.
 - **Give each breaker its own `id`** if tickets could get mixed up, as when you replace a breaker
-  while calls are out. Another id's ticket is `:foreign`. Without that, a breaker may count a ticket
-  from another that has the same type of outcome. A copy of a breaker is a separate breaker with the
-  same id.
+  while calls are out. Another id's ticket is `:foreign`. The default id is always 0, and a copy of a
+  breaker is a separate breaker with the same id. A breaker may count a ticket from another that has
+  the same id and type of outcome, even in place of one of its own trials, whose result is then lost.
 
 A breaker stores only failures and slow calls, or its pending trials. One that has left the window no
 longer counts, but is only dropped when the next of its kind arrives. Each call takes constant time
 (amortized), except that recording a trial looks through those that are pending.
 
 ## What's proved
-These hold for any valid settings, and for times in any order.
+These hold for any valid settings, and for times in any order, which are moved forward as described
+above.
 - Once it opens, it admits nothing until an `ask` is dated a whole cool-down later. That includes an
   opening by a trial's expiry, from the first `ask` or result of that round that's dated at or after
   the expiry. A refusal holds exactly the time that's left. While closed, it admits everything.
@@ -101,7 +103,8 @@ These hold for any valid settings, and for times in any order.
 - If the state changed while a call was out, its result is late and leaves the breaker exactly as it
   was, except that an expiry that it's the first to find becomes final. Once a ticket has been late,
   so is every other from that period or an earlier one.
-- A ticket with another id changes nothing, and a breaker's own ticket is never `:foreign`.
+- A ticket with another id changes nothing. A breaker that's only handed its own tickets never calls
+  one `:foreign`.
 - A closed breaker opens exactly when a result brings the recent failures or slow calls to their
   limit. A good call never opens it, and `failure_limit` failures in a row at one time always do.
 - Nobody is locked out for good: an `ask` succeeds if it comes `trial_timeout` plus `cool_down` after
@@ -113,6 +116,8 @@ These hold for any valid settings, and for times in any order.
   wrong.
 
 The rules about many calls are in proved.stet. This is where the proofs stop:
+- They don't keep apart two breakers with the same id. If one is handed the other's ticket, it can
+  open for a call that it never admitted, or close though one of its own trials failed.
 - `state` alone promises nothing about an expiry. After it has said `:open`, an `ask` or a result with
   an earlier time can still find the round going on.
 - They're checked for the demo's outcome type and judge, and for a breaker whose outcomes are the
