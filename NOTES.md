@@ -37,7 +37,7 @@
   are out at once, so a trial that has come back doesn't make room for another.
 - **Does a round have to cope with a huge number of trials?** Here the work grows with the square of
   those that are out at once. 1,000 take no noticeable time, 100,000 take 1.5s and a million take
-  minutes. A sorted tree would mend that, at the cost of more code and proofs.
+  over 100s. A sorted tree would mend that, at the cost of more code and proofs.
 
 ## Rules that must always hold
 1. While the breaker is open, no call gets through, for the whole cool-down.
