@@ -1,5 +1,6 @@
 import breaker { Breaker, Settings, Ticket }
-import ./helpers { at, judge, make_calls, new_breaker }
+import random
+import ./helpers { at, judge, make_calls, new_breaker, small_settings }
 
 const settings = Settings { failure_limit: 1, cool_down: 10s, trials: 1, trial_timeout: 5s }
 
@@ -39,6 +40,39 @@ test "another breaker's result doesn't make a trial expire" {
   expect ours.record(stranger, 500, at(100s)) == :foreign
   expect ours.record(trial, 200, at(14s)) == :counted
   expect ours.state(at(14s)) == :closed
+}
+
+// The test keeps its own record of who issued each ticket, and knows nothing of ids.
+type Numbered { number: Int, circuit: Breaker<Int> }
+type Issued { issuer: Int, ticket: Ticket<Int> }
+
+test "a ticket counts only with the breaker that issued it" (seed: u64) {
+  var rng = random.new(seed)
+  alike = small_settings(edit rng)
+  var breakers = List.filled_by(3, number => Numbered { number, circuit: new_breaker(alike) })
+  var made = breakers.size, out = List<Issued>(), now = 0s
+
+  for _ in 0..150 {
+    edit chosen = breakers[rng.below(breakers.size)]
+    match rng.below(20) {
+      0..=7 => {
+        ticket = chosen.circuit.ask(at(now)) catch _ { continue }
+        out.push(Issued { issuer: chosen.number, ticket })
+      }
+      8..=15 => if not out.is_empty() {
+        Issued { issuer, ticket } = out.remove(rng.below(out.size))
+        before = chosen.circuit
+        receipt = chosen.circuit.record(ticket, if rng.below(2) == 0 { 500 } else { 200 }, at(now))
+        expect (receipt == :foreign) == (issuer != chosen.number)
+        if issuer != chosen.number { expect chosen.circuit == before }
+      }
+      16 => {
+        chosen = Numbered { number: made, circuit: new_breaker(alike) }
+        made += 1
+      }
+      else => now = max(now + (rng.below(5) - 1) * 1s, 0s)
+    }
+  }
 }
 
 test "a ticket from a breaker with another id changes nothing" {

@@ -1,4 +1,5 @@
-import breaker { Breaker, Settings, Verdict }
+import breaker { Breaker, Settings, SlowCalls, Verdict }
+import random
 
 // The outcomes in these tests are HTTP statuses.
 pub fn judge(status: Int) -> Verdict {
@@ -14,5 +15,21 @@ pub fn make_calls(edit circuit: Breaker<Int>, statuses: [Int], elapsed: Duration
   for status in statuses {
     ticket = circuit.ask(at(elapsed))
     expect circuit.record(ticket, status, at(elapsed)) == :counted
+  }
+}
+
+// Small settings make ties and changes of state common.
+pub fn small_settings(edit rng: random.Rng) -> Settings {
+  window = 1 + rng.below(6)
+  max_age = (1 + rng.below(8)) * 1s
+  slow_calls = SlowCalls { duration: (1 + rng.below(4)) * 1s, limit: 1 + rng.below(window) }
+  Settings {
+    window,
+    max_age: if rng.below(2) == 0 { max_age } else { none },
+    failure_limit: 1 + rng.below(window),
+    slow_calls: if rng.below(2) == 0 { slow_calls } else { none },
+    cool_down: rng.below(4) * 1s,
+    trials: 1 + rng.below(3),
+    trial_timeout: (1 + rng.below(5)) * 1s,
   }
 }

@@ -1,9 +1,9 @@
 // Compares the breaker with a slow model, which remembers every call and lets time pass a second at
 // a time. The model shares no code with the breaker.
 
-import breaker { Breaker, Receipt, Refusal, Settings, SlowCalls, State, Ticket }
+import breaker { Breaker, Receipt, Refusal, Settings, State, Ticket }
 import random
-import ./helpers { at, new_breaker }
+import ./helpers { at, new_breaker, small_settings }
 
 data Result { time: Int, has_failed: Bool, is_slow: Bool }
 
@@ -85,22 +85,6 @@ fn Model.has_too_many(self) -> Bool {
     .filter(each => (@clock - each.time) * 1s < (@settings.max_age else forever))
   recent.count(each => each.has_failed) >= @settings.failure_limit
     or (@settings.slow_calls is some(slow) and recent.count(each => each.is_slow) >= slow.limit)
-}
-
-// Small settings make ties and changes of state common.
-fn small_settings(edit rng: random.Rng) -> Settings {
-  window = 1 + rng.below(6)
-  max_age = (1 + rng.below(8)) * 1s
-  slow_calls = SlowCalls { duration: (1 + rng.below(4)) * 1s, limit: 1 + rng.below(window) }
-  Settings {
-    window,
-    max_age: if rng.below(2) == 0 { max_age } else { none },
-    failure_limit: 1 + rng.below(window),
-    slow_calls: if rng.below(2) == 0 { slow_calls } else { none },
-    cool_down: rng.below(4) * 1s,
-    trials: 1 + rng.below(3),
-    trial_timeout: (1 + rng.below(5)) * 1s,
-  }
 }
 
 // Runs random events through both, and returns the changes of state that it saw.
