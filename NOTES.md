@@ -1,12 +1,6 @@
 # Notes
 
 ## Open questions about the spec
-- **Should every breaker have to have its own id?** The spec says that a ticket counts only in the
-  period that issued it, but between breakers that's up to the user, since `id` defaults to 0. If a
-  breaker is replaced while calls are out, their failures can open the new one. And another breaker's
-  ticket can take a trial's place, so that the trial's failure is ignored and the breaker closes.
-  Without a port, the package can't make an id. It could require one, which breaks existing callers,
-  or draw one from `Random`, which needs a grant. Either way, copies would have to be forbidden.
 - **Should a call that hangs count as slow before it comes back?** Here only results count while the
   breaker is closed, so 1,000 calls that never return leave it closed, and the user has to give each
   a timeout. The alternative is to store every call that's out, and expire it as a trial expires.
@@ -48,4 +42,7 @@
 4. The breaker opens when too many recent calls failed or were slow, and not before. A good call
    never opens it.
 5. Trials that never come back can't lock me out for good.
-6. The same events at the same times always give the same decisions.
+6. The same events at the same times give the same decisions on every run, whichever way the breaker
+   was made.
+7. A ticket counts only with the breaker that issued it. Any other breaker calls it foreign and is
+   left exactly as it was, unless I gave both the same id myself.

@@ -1,10 +1,16 @@
 # breaker
 A circuit breaker, which stops a program from calling something that keeps failing. Ask it for a
 ticket, make the call, and hand the ticket back with the outcome. Outcomes are your own type, and you
-pass in the time, so the package uses no clock or other port, and the same events at the same times
-always give the same decisions.
+pass in the time, so the package uses no clock, and the same events at the same times always give
+the same decisions.
 
-Add it with `stet add PATH_TO_THIS_FOLDER local/breaker`.
+Add it with `stet add PATH_TO_THIS_FOLDER local/breaker`. Each breaker draws a random id, so put
+this grant below the package's entry in your package.stet, or else give the ids yourself (see
+[Making a breaker](#making-a-breaker)).
+
+```
+  may use Random.bytes
+```
 
 ```stet
 import local/breaker { Breaker, Settings, SlowCalls, Verdict }
@@ -45,10 +51,25 @@ program, even from an isolated task.
 locked port Payments = Breaker<Reply> { ask, record, state }
 ```
 
+## Making a breaker
+A ticket counts only with the breaker that issued it, which knows it by an id. Any other breaker
+calls it `:foreign` and is left exactly as it was, so you can replace one while calls are out. The
+id has no other effect on a decision.
+
+| Way | Grant | Limit |
+|-|-|-|
+| `Breaker<Reply>.new(judge, settings)` | `may use Random.bytes` | Two given breakers get the same id with a chance of at most 1 in 2^62. That takes real random numbers, and not a fake that repeats them. |
+| `Breaker<Reply>.with_id(1, judge, settings)` | none | Keeping the ids apart is your job, even when one breaker replaces another. |
+
+Breakers with the same id and type of outcome may count each other's tickets. One can then open for
+calls that it never admitted, or close though one of its own trials failed. A copy of a breaker is a
+separate breaker with the same id.
+
 ## Calls
 | Call | What it does |
 |-|-|
-| `Breaker<Outcome>.new(judge, settings, id)` | Returns a closed breaker, or fails with an `InvalidSetting`. `judge` is a named function that returns `:success` or `:failure`. The other two are optional. |
+| `Breaker<Outcome>.new(judge, settings)` | Returns a closed breaker, or fails with an `InvalidSetting`. `judge` is a named function that returns `:success` or `:failure`. `settings` is optional. |
+| `Breaker<Outcome>.with_id(id, judge, settings)` | Does the same, with an Int of your own as the id. |
 | `ask(now)` | Returns a ticket. Or it fails with `:open(left)`, which holds the rest of the cool-down, or `:trials_taken`. |
 | `record(ticket, outcome, now)` | Uses the ticket up. Returns `:counted`, or else `:late` or `:foreign`, and then the result is ignored. |
 | `state(now)` | Returns `:closed`, `:open` or `:half_open`, as `ask` would find it at that time. It changes nothing. |
@@ -83,10 +104,6 @@ locked port Payments = Breaker<Reply> { ask, record, state }
   as it stands. So replay a log's asks and results in order of time, and not call by call, or slow
   calls that overlap will look quick. In a replay or a test, make times as
   `MonotonicTime.distant_past() + elapsed`.
-- **Give each breaker its own `id`** if tickets could get mixed up, as when you replace a breaker
-  while calls are out. Another id's ticket is `:foreign`. The default id is always 0, and a copy of a
-  breaker is a separate breaker with the same id. A breaker may count a ticket from another that has
-  the same id and type of outcome, even in place of one of its own trials, whose result is then lost.
 
 A breaker stores only failures and slow calls, or its pending trials. One that has left the window no
 longer counts, but is only dropped when the next of its kind arrives. Each call takes constant time
@@ -112,12 +129,14 @@ above.
   good calls leave it closed, if they come together that long after anything last changed it.
 - However long it runs, it stores fewer failures and slow calls than their limits, and no more than
   `trials` pending trials.
-- `new` accepts every valid choice of settings and no other, and a refusal names a setting that's
-  wrong.
+- `new` and `with_id` accept every valid choice of settings and no other, and a refusal names a
+  setting that's wrong.
+- `new` takes its id from a fresh call of std's `random_id`, among at least 2^62 numbers, and a
+  breaker's id never changes.
 
 The rules about many calls are in proved.stet. This is where the proofs stop:
-- They don't keep apart two breakers with the same id. If one is handed the other's ticket, it can
-  open for a call that it never admitted, or close though one of its own trials failed.
+- They don't keep apart two breakers with the same id. That drawn ids differ rests on `random_id`
+  and the system's random numbers, and is only tested.
 - `state` alone promises nothing about an expiry. After it has said `:open`, an `ask` or a result with
   an earlier time can still find the round going on.
 - They're checked for the demo's outcome type and judge, and for a breaker whose outcomes are the
@@ -125,8 +144,9 @@ The rules about many calls are in proved.stet. This is where the proofs stop:
 - They cover calls that return. Your judge may panic, and the counters of results and periods are
   checked for overflow at run time, and stop at 2^56.
 
-The compiler enforces that nothing but the arguments affects a decision, and that no ticket is used
-twice, copied, forged or altered. test/misuse.sh checks that it rejects each of those four.
+The compiler enforces that `ask`, `record` and `state` use nothing but their arguments, and that no
+ticket is used twice, copied, forged or altered. test/misuse.sh checks that it rejects each of those
+four.
 
 The defaults, the messages and sharing through a port are only tested. The tests also compare the
 breaker with a slow model on random events. Nothing checks how long a call takes, though

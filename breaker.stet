@@ -10,6 +10,7 @@ part proved
 // A panic in a shared breaker would end the whole program.
 must only panic explicitly
 
+import clock { random_id }
 import ./settings as config
 import ./trials { Trials }
 import ./window { Call, Window }
@@ -67,28 +68,38 @@ pub type Breaker<Outcome> {
 // A state, with what the breaker has learned since it began. `open` holds when it began.
 type Phase = closed(Window) | open(MonotonicTime) | half_open(Trials)
 
-// Returns a breaker that's closed. `judge` has to be a named function, since it's stored.
-// Breakers with the same type of outcome can only tell their tickets apart if their ids differ.
+// Returns a breaker that's closed, and draws an id that tells its tickets from any other's.
+// `judge` has to be a named function, since it's stored.
 pub fn Breaker.new(
   take judge: fn(Outcome) -> Verdict,
   settings: Settings = Settings {},
-  id: Int = 0,
+) -> Breaker<Outcome> fails InvalidSetting uses Random.bytes {
+  claim succeeds == settings.is_valid()
+  claim if fails InvalidSetting(setting) { not settings.meets_requirement(setting) }
+  claim if succeeds {
+    identical(result.judge, old judge) and result.is_new(settings)
+  }
+
+  // No test could notice ids that are merely too likely to be the same.
+  claim if succeeds {
+    any random_id(choices) returned drawn { choices >= 1 << 62 and result.id == drawn }
+  }
+
+  Breaker.with_id(random_id(Int.max_value()), judge, settings)
+}
+
+// Like `new`, but needs no random numbers. Breakers that are given the same id may count each
+// other's tickets, so give each its own, even one that replaces another.
+pub fn Breaker.with_id(
+  id: Int,
+  take judge: fn(Outcome) -> Verdict,
+  settings: Settings = Settings {},
 ) -> Breaker<Outcome> fails InvalidSetting {
   // Every valid choice is accepted, and a refusal names a setting that really is wrong.
   claim succeeds == settings.is_valid()
   claim if fails InvalidSetting(setting) { not settings.meets_requirement(setting) }
   claim if succeeds {
-    result.id == id
-      and identical(result.judge, old judge)
-      and result.settings == settings
-      and result.phase is :closed(window)
-      and window.is_empty()
-      and result.stores_less_than_limits()
-  }
-
-  // The rules about time start from `latest`, so it mustn't be ahead of any time that a caller has.
-  claim if succeeds {
-    every now: MonotonicTime { result.latest <= now }
+    result.id == id and identical(result.judge, old judge) and result.is_new(settings)
   }
 
   if settings.problem() is some(problem) { fail problem }
@@ -253,8 +264,8 @@ pub fn Breaker.record(
   :counted
 }
 
-// A ticket that has this period's number, but that it didn't issue, is from a breaker with the same
-// id.
+// A ticket that has this period's number, but that it didn't issue, is from a breaker that was
+// given the same id.
 fn Breaker.could_have_issued(self, ticket: Ticket<Outcome>) -> Bool {
   match @phase {
     :closed(_) => true
@@ -294,6 +305,15 @@ fn Breaker.enter(edit self, take phase: Phase) {
 }
 
 // The claims are written in terms of these definitions, which are never compiled.
+
+// The rules about time start from `latest`, so it mustn't be ahead of any time that a caller has.
+spec fn Breaker.is_new(self, settings: Settings) -> Bool {
+  @settings == settings
+    and @phase is :closed(window)
+    and window.is_empty()
+    and @stores_less_than_limits()
+    and every now: MonotonicTime { @latest <= now }
+}
 
 // Whether this is `before` with one more trial, which joins the round if one is still going on.
 spec fn Breaker.has_admitted_trial(self, before: Breaker<Outcome>) -> Bool {

@@ -8,3 +8,8 @@ test "a rush of callers gets all of a round's trials" {
   events = List.filled_by(10, _ => Event.ask(start + 30s))
   expect count_trials(edit circuit, circuit.period + 1, events) == 3
 }
+
+test "an ordinary breaker differs from one with a given id in nothing but the id" {
+  circuit = Breaker<Verdict>.new(as_is)
+  expect circuit == Breaker<Verdict>.with_id(circuit.id, as_is, Settings {})
+}

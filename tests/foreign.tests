@@ -75,16 +75,17 @@ test "a ticket counts only with the breaker that issued it" (seed: u64) {
   }
 }
 
+fn with_id(id: Int) -> Breaker<Int> { Breaker<Int>.with_id(id, judge, settings) }
+
 test "a ticket from a breaker with another id changes nothing" {
-  var ours = Breaker<Int>.new(judge, settings, id: 1)
-  var theirs = Breaker<Int>.new(judge, settings, id: 2)
+  var ours = with_id(1), theirs = with_id(2)
   before = ours
   expect ours.record(theirs.ask(at(0s)), 500, at(0s)) == :foreign
   expect ours == before
 }
 
 test "even with the same id, a trial that was never admitted doesn't count" {
-  var ours = new_breaker(settings), theirs = new_breaker(settings)
+  var ours = with_id(1), theirs = with_id(1)
   make_calls(edit ours, [500])
   make_calls(edit theirs, [500])
   _ = ours.ask(at(10s))
@@ -94,7 +95,7 @@ test "even with the same id, a trial that was never admitted doesn't count" {
 }
 
 test "even with the same id, no ticket changes an open breaker" {
-  var ours = new_breaker(settings), theirs = new_breaker(settings)
+  var ours = with_id(1), theirs = with_id(1)
 
   // This brings both to their third change of state, which opens ours and closes theirs.
   make_calls(edit ours, [500])

@@ -15,7 +15,7 @@ test "the defaults are those in the README" {
   }
 
   expect Settings {} == documented
-  expect Breaker<Int>.new(judge) == Breaker<Int>.new(judge, documented, id: 0)
+  expect Breaker<Int>.with_id(0, judge) == Breaker<Int>.with_id(0, judge, documented)
 }
 
 test "the smallest settings are accepted, and work" {
@@ -61,6 +61,20 @@ test "recovery needs a trial, and a cool-down that isn't negative" {
 
 test "a trial needs some time to come back" {
   expect new_breaker(Settings { trial_timeout: each(0s, -1s) }) fails :trial_timeout
+}
+
+test "both ways to make a breaker refuse a setting with the same message" {
+  settings = Settings { trials: 0 }
+  _ = (if each(true, false) {
+    Breaker<Int>.new(judge, settings)
+  } else {
+    Breaker<Int>.with_id(7, judge, settings)
+  }) catch problem {
+    expect "{problem}" == "the circuit breaker's trials must be at least 1"
+    return
+  }
+
+  panic("a breaker with no trials was accepted")
 }
 
 test "each message names its own setting, and what's allowed" {
