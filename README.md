@@ -122,6 +122,8 @@ above.
   so is every other from that period or an earlier one.
 - A ticket with another id changes nothing. A breaker that's only handed its own tickets never calls
   one `:foreign`.
+- Breakers that are alike but for their ids give the same answer to the same event, each with its
+  own ticket, and stay alike.
 - A closed breaker opens exactly when a result brings the recent failures or slow calls to their
   limit. A good call never opens it, and `failure_limit` failures in a row at one time always do.
 - Nobody is locked out for good: an `ask` succeeds if it comes `trial_timeout` plus `cool_down` after

@@ -294,3 +294,45 @@ internal fn opens_in_an_outage(edit circuit: Breaker<Verdict>, now: MonotonicTim
 
   false
 }
+
+// An id only says whose ticket it is. Two breakers that are alike but for their ids have the same
+// state, give the same answer to an `ask`, and are then still alike.
+internal fn asks_alike(
+  edit first: Breaker<Verdict>,
+  edit second: Breaker<Verdict>,
+  now: MonotonicTime,
+) -> Bool {
+  proved require first.is_like(second)
+
+  claim result and first.is_like(second)
+
+  if first.state(now) != second.state(now) { return false }
+  ticket = first.ask(now) catch refusal {
+    _ = second.ask(now) catch other { return other == refusal }
+    return false
+  }
+
+  other = second.ask(now) catch _ { return false }
+  ticket.period == other.period and ticket.issued_at == other.issued_at
+}
+
+// The same goes for a result, if each is handed its own ticket.
+internal fn records_alike(
+  edit first: Breaker<Verdict>,
+  edit second: Breaker<Verdict>,
+  period: Size,
+  issued_at: MonotonicTime,
+  verdict: Verdict,
+  now: MonotonicTime,
+) -> Bool {
+  proved require first.is_like(second)
+
+  claim result and first.is_like(second)
+
+  first.record(Ticket { breaker_id: first.id, period, issued_at }, verdict, now)
+    == second.record(Ticket { breaker_id: second.id, period, issued_at }, verdict, now)
+}
+
+spec fn Breaker.is_like(self, other: Breaker<Outcome>) -> Bool {
+  identical(self, Breaker { ..other, id: @id })
+}
