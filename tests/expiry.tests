@@ -1,4 +1,4 @@
-import breaker { Breaker, Settings }
+import breaker { Breaker, Settings, snapshot }
 import ./helpers { at, make_calls, new_breaker }
 
 // Returns a breaker that's ready for trials at 10s.
@@ -34,9 +34,9 @@ test "once a trial has expired, its whole round is late, though nobody has asked
   var expired = copy circuit
   expect expired.ask(at(15s)) fails :open(10s)
   expect circuit.record(second, each(200, 500), at(each(15s, 100h))) == :late
-  expect circuit == expired
+  expect snapshot(circuit) == snapshot(expired)
   expect circuit.record(first, 200, at(15s)) == :late
-  expect circuit == expired
+  expect snapshot(circuit) == snapshot(expired)
 }
 
 test "once a result has found a trial expired, one with an earlier time can't undo that" {
@@ -57,10 +57,10 @@ test "neither a look at the state nor an older period's result makes a trial exp
   straggler = circuit.ask(at(0s))
   make_calls(edit circuit, [500])
   trial = circuit.ask(at(10s))
-  before = circuit
+  before = snapshot(circuit)
   expect circuit.state(at(15s)) == :open
   expect circuit.record(straggler, each(200, 500), at(15s)) == :late
-  expect circuit == before
+  expect snapshot(circuit) == before
   expect circuit.record(trial, 200, at(14s)) == :counted
   expect circuit.state(at(15s)) == :closed
 }

@@ -1,4 +1,4 @@
-import breaker { Breaker, Settings, Ticket }
+import breaker { Breaker, Settings, Ticket, snapshot }
 import random
 import ./helpers { at, judge, make_calls, new_breaker, small_settings }
 
@@ -61,10 +61,10 @@ test "a ticket counts only with the breaker that issued it" (seed: u64) {
       }
       8..=15 => if not out.is_empty() {
         Issued { issuer, ticket } = out.remove(rng.below(out.size))
-        before = chosen.circuit
+        before = snapshot(chosen.circuit)
         receipt = chosen.circuit.record(ticket, if rng.below(2) == 0 { 500 } else { 200 }, at(now))
         expect (receipt == :foreign) == (issuer != chosen.number)
-        if issuer != chosen.number { expect chosen.circuit == before }
+        if issuer != chosen.number { expect snapshot(chosen.circuit) == before }
       }
       16 => {
         chosen = Numbered { number: made, circuit: new_breaker(alike) }
@@ -79,9 +79,9 @@ fn with_id(id: Int) -> Breaker<Int> { Breaker<Int>.with_id(id, judge, settings) 
 
 test "a ticket from a breaker with another id changes nothing" {
   var ours = with_id(1), theirs = with_id(2)
-  before = ours
+  before = snapshot(ours)
   expect ours.record(theirs.ask(at(0s)), 500, at(0s)) == :foreign
-  expect ours == before
+  expect snapshot(ours) == before
 }
 
 test "even with the same id, a trial that was never admitted doesn't count" {
@@ -89,9 +89,9 @@ test "even with the same id, a trial that was never admitted doesn't count" {
   make_calls(edit ours, [500])
   make_calls(edit theirs, [500])
   _ = ours.ask(at(10s))
-  before = ours
+  before = snapshot(ours)
   expect ours.record(theirs.ask(at(11s)), each(200, 500), at(12s)) == :foreign
-  expect ours == before
+  expect snapshot(ours) == before
 }
 
 test "even with the same id, no ticket changes an open breaker" {
@@ -102,7 +102,7 @@ test "even with the same id, no ticket changes an open breaker" {
   make_calls(edit ours, [500], 10s)
   make_calls(edit theirs, [500])
   make_calls(edit theirs, [200], 10s)
-  before = ours
+  before = snapshot(ours)
   expect ours.record(theirs.ask(at(11s)), each(200, 500), at(12s)) == :foreign
-  expect ours == before
+  expect snapshot(ours) == before
 }

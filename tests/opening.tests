@@ -1,4 +1,4 @@
-import breaker { Settings }
+import breaker { Settings, snapshot }
 import ./helpers { at, make_calls, new_breaker }
 
 test "it opens on the failure that reaches the limit" {
@@ -47,7 +47,7 @@ test "a result that arrives after the breaker has opened is late" {
   var circuit = new_breaker(Settings { failure_limit: 1 })
   straggler = circuit.ask(at(0s))
   make_calls(edit circuit, [500])
-  before = circuit
+  before = snapshot(circuit)
   expect circuit.record(straggler, each(200, 500), at(1s)) == :late
-  expect circuit == before
+  expect snapshot(circuit) == before
 }

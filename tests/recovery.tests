@@ -1,4 +1,4 @@
-import breaker { Breaker, Refusal, Settings }
+import breaker { Breaker, Refusal, Settings, snapshot }
 import ./helpers { at, make_calls, new_breaker }
 
 const settings = Settings { failure_limit: 2, cool_down: 10s, trials: 2 }
@@ -48,9 +48,9 @@ test "a result from before the breaker opened is late, even after it has closed 
   straggler = circuit.ask(at(0s))
   make_calls(edit circuit, [500, 500])
   make_calls(edit circuit, each([200].list(), [200, 200].list(), [200, 200, 500].list()), 10s)
-  before = circuit
+  before = snapshot(circuit)
   expect circuit.record(straggler, each(200, 500), at(11s)) == :late
-  expect circuit == before
+  expect snapshot(circuit) == before
 }
 
 test "a trial from one round doesn't count in the next" {

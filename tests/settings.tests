@@ -1,4 +1,4 @@
-import breaker { Breaker, InvalidSetting, Settings, SlowCalls }
+import breaker { Breaker, InvalidSetting, Settings, SlowCalls, snapshot }
 import ./helpers { at, judge, make_calls, new_breaker }
 
 test "the default settings are valid" { _ = new_breaker(Settings {}) }
@@ -15,7 +15,8 @@ test "the defaults are those in the README" {
   }
 
   expect Settings {} == documented
-  expect Breaker<Int>.with_id(0, judge) == Breaker<Int>.with_id(0, judge, documented)
+  expect snapshot(Breaker<Int>.with_id(0, judge))
+    == snapshot(Breaker<Int>.with_id(0, judge, documented))
 }
 
 test "the smallest settings are accepted, and work" {
