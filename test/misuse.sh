@@ -51,3 +51,6 @@ done
 for field in id judge settings phase period latest; do
   rejects private-field 'other = circuit' "circuit.$field = other.$field" "$hand_back"
 done
+
+# A copy would have the same id, so its tickets would count with the original.
+rejects unmet-trait 'var twin = copy circuit' 'ticket = twin.ask(now)' "$hand_back"
