@@ -54,3 +54,12 @@ done
 
 # A copy would have the same id, so its tickets would count with the original.
 rejects unmet-trait 'var twin = copy circuit' 'ticket = twin.ask(now)' "$hand_back"
+
+# Stet copies a value wherever that's needed, so most ways to do it don't say `copy`.
+use_twin='ticket = twins[0].ask(now)'
+rejects use-after-move 'var twins = [circuit]' "$use_twin" "$hand_back"
+rejects unmet-trait 'var twins = [circuit; 2]' "$use_twin"
+rejects unmet-trait 'var twins = List.filled(2, circuit)' "$use_twin"
+rejects move-borrowed 'var twins = [1, 2].map(_ => circuit)' "$use_twin"
+rejects move-borrowed 'frozen = Frozen.of(circuit)' 'var twins = [frozen.value]' "$use_twin"
+rejects unmet-trait 'var frozen = Frozen.of(circuit)' 'ticket = frozen.edit_value(twin => twin.ask(now))'
