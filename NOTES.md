@@ -45,4 +45,4 @@
 6. The same events at the same times give the same decisions on every run, whichever way the breaker
    was made.
 7. A ticket counts only with the breaker that issued it. Any other breaker calls it foreign and is
-   left exactly as it was, unless I gave both the same id myself.
+   left exactly as it was, unless I gave both the same id myself. A breaker can't be copied.

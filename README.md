@@ -62,8 +62,11 @@ id has no other effect on a decision.
 | `Breaker<Reply>.with_id(1, judge, settings)` | none | Keeping the ids apart is your job, even when one breaker replaces another. |
 
 Breakers with the same id and type of outcome may count each other's tickets. One can then open for
-calls that it never admitted, or close though one of its own trials failed. A copy of a breaker is a
-separate breaker with the same id.
+calls that it never admitted, or close though one of its own trials failed.
+
+A breaker can't be copied, or compared with `==`. You can move it, store it or share it through a
+port, and its tickets still count. Stet does let test code `copy` a breaker or a ticket, and such a
+copy has the same id.
 
 ## Calls
 | Call | What it does |
@@ -146,9 +149,9 @@ The rules about many calls are in proved.stet. This is where the proofs stop:
 - They cover calls that return. Your judge may panic, and the counters of results and periods are
   checked for overflow at run time, and stop at 2^56.
 
-The compiler enforces that `ask`, `record` and `state` use nothing but their arguments, and that no
-ticket is used twice, copied, forged or altered. test/misuse.sh checks that it rejects each of those
-four.
+The compiler enforces that `ask`, `record` and `state` use nothing but their arguments, and that a
+program can't reuse, copy, forge or alter a ticket, or copy a breaker. test/misuse.sh checks that it
+rejects each of those five.
 
 The defaults, the messages and sharing through a port are only tested. The tests also compare the
 breaker with a slow model on random events. Nothing checks how long a call takes, though

@@ -46,7 +46,8 @@ pub type Receipt = counted | late | foreign
 // Permission for one call. It can't be copied, so no result counts twice.
 pub unique type Ticket<Outcome> { breaker_id: Int, period: Size, issued_at: MonotonicTime }
 
-pub type Breaker<Outcome> {
+// It can't be copied, since a copy would have the same id, and its tickets would count here.
+pub unique type Breaker<Outcome> {
   id: Int,
   judge: fn(Outcome) -> Verdict,
   settings: Settings,

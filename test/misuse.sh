@@ -1,6 +1,6 @@
 #!/bin/sh
-# "No result counts twice" is the compiler's job, so no test or claim would notice if it stopped
-# holding. This checks that a user's program can't reuse, copy, forge or alter a ticket.
+# A user's program can't reuse, copy, forge or alter a ticket, or copy a breaker. That's the
+# compiler's job, so no test or claim would notice if it stopped holding.
 set -eu
 
 program=tmp/misuse.stet
@@ -48,8 +48,9 @@ for change in 'breaker_id = 1' 'period = 1' 'issued_at = now'; do
 done
 
 # So could changing the breaker behind its methods' backs.
+other='other = breaker.Breaker<breaker.Verdict>.new(judge)'
 for field in id judge settings phase period latest; do
-  rejects private-field 'other = circuit' "circuit.$field = other.$field" "$hand_back"
+  rejects private-field "$other" "circuit.$field = other.$field" "$hand_back"
 done
 
 # A copy would have the same id, so its tickets would count with the original.

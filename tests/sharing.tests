@@ -14,6 +14,20 @@ fn try_call(status: Int, now: MonotonicTime) -> Receipt? {
   Circuit.record(ticket, status, now + 1s)
 }
 
+test "a ticket still counts once its breaker has been stored, and moved behind a port" {
+  var circuit = new_breaker(Settings { failure_limit: 1 })
+  ticket = circuit.ask(at(0s))
+  if each(false, true) {
+    var stored: List<Breaker<Int>> = [circuit]
+    circuit = stored.remove(0)
+  }
+
+  with Circuit = take circuit {
+    expect Circuit.record(ticket, 500, at(1s)) == :counted
+    expect Circuit.state(at(1s)) == :open
+  }
+}
+
 test "of many failing calls that are out together, only those before the opening count" {
   with Circuit = new_breaker(settings) {
     receipts = simulate(only: [], () => tasks.map_index(6, _ => try_call(500, at(0s))))
