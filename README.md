@@ -89,20 +89,23 @@ copy has the same id.
 
 ## How it behaves
 - **Closed,** it admits every call, until a result brings the recent failures or slow calls to their
-  limit.
+  limit. The limits are counts, and not rates. A call counts only once it comes back, so give each
+  a timeout of your own: calls that hang forever leave it closed.
 - **Open,** it admits nothing for the cool-down.
-- **Half open,** it admits `trials` calls in all. If each succeeds and isn't slow, it closes with an
-  empty window. The first that fails, is slow or is abandoned reopens it. After an abandoned trial,
-  the cool-down runs from the moment that it expired.
+- **Half open,** it admits `trials` calls in all, so one that has come back doesn't make room for
+  another. If each succeeds and isn't slow, it closes with an empty window. The first that fails, is
+  slow or is abandoned reopens it. After an abandoned trial, the cool-down runs from the moment that
+  it expired.
 - **An expiry is final once it's found,** by an `ask` or by the result of any trial in that round,
-  which is then `:late`. `state` only looks ahead: until then, a trial's result that's dated before
-  the expiry still counts, even if `state` has said `:open` for a later time.
+  which is then `:late`. Time ended that round, so the result's outcome leaves no trace. `state` only
+  looks ahead: until the expiry is found, a trial's result that's dated before it still counts, even
+  if `state` has said `:open` for a later time.
 - **A ticket counts only until the next change of state.** After that, its result is `:late`, even if
   the breaker has closed again. A ticket can't be copied, but you may drop one. That counts for
   nothing while the breaker is closed, and abandons a trial while it's half open.
 - **Time never goes backward.** A time before the latest `ask`, counted result or final expiry is
-  treated as that latest time. So take all times from one clock: a single time that's far ahead stops
-  the breaker's time, and any cool-down, until the others catch up.
+  treated as that latest time. So take all times from one clock: a single time that's far ahead isn't
+  undone, and stops the breaker's time, and any cool-down, until the others catch up.
 - **A call is timed** from its `ask`, moved forward by that rule, to the time that you give `record`,
   as it stands. So replay a log's asks and results in order of time, and not call by call, or slow
   calls that overlap will look quick. In a replay or a test, make times as
@@ -110,7 +113,8 @@ copy has the same id.
 
 A breaker stores only failures and slow calls, or its pending trials. One that has left the window no
 longer counts, but is only dropped when the next of its kind arrives. Each call takes constant time
-(amortized), except that recording a trial looks through those that are pending.
+(amortized), except that recording a trial looks through those that are pending. So a round isn't
+meant to be quick with more than 1,000 trials out at once.
 
 ## What's proved
 These hold for any valid settings, and for times in any order, which are moved forward as described
@@ -153,6 +157,6 @@ The compiler enforces that `ask`, `record` and `state` use nothing but their arg
 program can't reuse, copy, forge or alter a ticket, or copy a breaker. test/misuse.sh checks that it
 rejects each of those five.
 
-The defaults, the messages and sharing through a port are only tested. The tests also compare the
-breaker with a slow model on random events. Nothing checks how long a call takes, though
+The defaults, the messages, the grant and sharing through a port are only tested. The tests also
+compare the breaker with a slow model on random events. Nothing checks how long a call takes, though
 test/large.stet runs ten million of them.

@@ -41,7 +41,6 @@ test "a result that's dated before its ticket isn't slow" {
   expect circuit.state(end_of_time) == :closed
 }
 
-// NOTES.md asks the owner about this.
 test "after one time that's far ahead, a cool-down only runs from that time" {
   year = 365 * 24h
   var circuit = new_breaker(Settings { failure_limit: 1, cool_down: 30s })

@@ -60,7 +60,7 @@ test "a quick call isn't made slow by a wait to hand its ticket back" {
   expect circuit.state(at(9s)) == :closed
 }
 
-// The breaker can't tell this from a log that's replayed call by call. NOTES.md asks the owner.
+// The breaker can't tell this from a log that's replayed call by call.
 test "a call is timed from the breaker's latest time, if its ask is dated before that" {
   var circuit = new_breaker(settings)
   make_call(edit circuit, 200, 0s, 9s)
