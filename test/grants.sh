@@ -3,12 +3,15 @@
 # which way of making a breaker needs which grant, and runs each with the real random numbers.
 set -eu
 
-package=$PWD
-project=$(mktemp -d)
-trap 'rm -rf "$project"' EXIT
-cd "$project"
+work=$(mktemp -d)
+trap 'rm -rf "$work"' EXIT
+
+# The other scripts write in the project's folder as this runs, so it adds a copy of the sources.
+mkdir "$work/breaker" "$work/user"
+cp ./*.stet "$work/breaker"
+cd "$work/user"
 stet new . tool empty > /dev/null
-stet add "$package" local/breaker > /dev/null
+stet add ../breaker local/breaker > /dev/null
 
 # Runs a program that makes two breakers by the given closure, and hands the first a ticket of each.
 run() {
