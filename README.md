@@ -127,8 +127,8 @@ above.
 - If the state changed while a call was out, its result is late and leaves the breaker exactly as it
   was, except that an expiry that it's the first to find becomes final. Once a ticket has been late,
   so is every other from that period or an earlier one.
-- A ticket with another id changes nothing. A breaker that's only handed its own tickets never calls
-  one `:foreign`.
+- A ticket holds its issuer's id, and one with another id is `:foreign` and changes nothing. A
+  breaker that's only handed its own tickets never calls one `:foreign`.
 - Breakers that are alike but for their ids give the same answer to the same event, each with its
   own ticket, and stay alike.
 - A closed breaker opens exactly when a result brings the recent failures or slow calls to their
