@@ -10,10 +10,15 @@ None.
 3. A result from before any change of state leaves the breaker untouched, even if it has since
    closed again. A late result may store an expiry that it's the first to find, since time ended
    that round, and the result's outcome leaves no trace. No result counts twice.
-4. The breaker opens when too many recent calls failed or were slow, and not before. A good call
-   never opens it.
+4. The breaker opens when too many recent calls failed or were slow, by any one of the limits that
+   are on, and not before. At least one limit is on. A good call never opens it.
 5. Trials that never come back can't lock me out for good.
 6. The same events at the same times give the same decisions on every run, whichever way the breaker
    was made.
 7. A ticket counts only with the breaker that issued it. Any other breaker calls it foreign and is
    left exactly as it was, unless I gave both the same id myself. A breaker can't be copied.
+8. A rate opens the breaker exactly when a failed or slow call leaves its kind at or above my
+   percentage of the recent calls, and never on fewer calls than my minimum.
+9. The numbers that I read are the ones that it decides by, and no late or foreign result alters
+   them. From an opening until it closes, they stay as they were just after the result that opened it.
+10. The memory for rates is bounded by the number of slices, however heavy the traffic.
