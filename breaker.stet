@@ -341,7 +341,9 @@ spec fn Breaker.has_counted(
     :closed(earlier) => if earlier.reaches_limit_with(call, @latest, @settings) {
       has_opened
     } else {
-      is_same_period and @phase is :closed(window) and window.has_added(earlier, call, @latest)
+      is_same_period
+        and @phase is :closed(window)
+        and window.has_added(earlier, call, @latest, @settings)
     }
     :open(_) => false
     :half_open(earlier) => if call.has_failed or call.is_slow {

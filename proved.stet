@@ -272,14 +272,14 @@ internal fn knows_its_own_tickets(edit circuit: Breaker<Verdict>, steps: [Step])
   true
 }
 
-// No valid settings leave a dead service unguarded. Whatever the window holds, `failure_limit`
+// No valid failure limit leaves a dead service unguarded. Whatever the window holds, that many
 // failures in a row, with no time between them, open the breaker.
 internal fn opens_in_an_outage(edit circuit: Breaker<Verdict>, now: MonotonicTime) -> Bool {
   require circuit.judge(:failure) == :failure and circuit.state(now) == :closed
 
   claim result
 
-  limit = circuit.settings.failure_limit
+  limit = circuit.settings.failure_limit else return true
   spec time = max(now, circuit.latest)
   for done in 0..limit {
     invariant circuit.judge(:failure) == :failure and max(now, circuit.latest) == time

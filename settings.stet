@@ -5,8 +5,8 @@ pub data Settings {
   window: Int = 20,
   // If this is set, a result also stops being recent once it's this old.
   max_age: Duration? = none,
-  // The breaker opens when this many recent calls have failed.
-  failure_limit: Int = 10,
+  // The breaker opens when this many recent calls have failed. With none, they aren't counted.
+  failure_limit: Int? = 10,
   // With none, no call is slow, since no default would suit both a sensor and a web service.
   slow_calls: SlowCalls? = none,
   // How long the breaker stays open before it tests recovery.
@@ -20,8 +20,8 @@ pub data Settings {
 pub data SlowCalls {
   // A call is slow if it takes at least this long, whatever its outcome.
   duration: Duration,
-  // The breaker opens when this many recent calls were slow.
-  limit: Int,
+  // The breaker opens when this many recent calls were slow. With none, they aren't counted.
+  limit: Int?,
 }
 
 // Each case names the setting that's wrong.
@@ -34,6 +34,7 @@ pub table InvalidSetting | requirement: Str {
   cool_down              | "cool_down can't be negative"
   trials                 | "trials must be at least 1"
   trial_timeout          | "trial_timeout must be positive"
+  no_limit               | "limits can't all be off: set failure_limit or slow_calls.limit"
 }
 
 InvalidSetting is Shown {
@@ -44,17 +45,20 @@ InvalidSetting is Shown {
 internal fn Settings.problem(self) -> InvalidSetting? {
   if @window < 1 { return :window }
   if @max_age is some(age) and age <= 0s { return :max_age }
-  if not 1 <= @failure_limit <= @window { return :failure_limit }
+  if @failure_limit is some(limit) and not 1 <= limit <= @window { return :failure_limit }
   if @slow_calls is some(slow) {
     if slow.duration <= 0s { return :slow_duration }
-    if not 1 <= slow.limit <= @window { return :slow_limit }
+    if slow.limit is some(limit) and not 1 <= limit <= @window { return :slow_limit }
   }
 
   if @cool_down < 0s { return :cool_down }
   if @trials < 1 { return :trials }
   if @trial_timeout <= 0s { return :trial_timeout }
+  if @failure_limit is none and @slow_limit() is none { return :no_limit }
   none
 }
+
+internal fn Settings.slow_limit(self) -> Int? { (try @slow_calls).limit }
 
 // The claims are written in terms of these definitions, which are never compiled. They say what
 // each setting's message says, and share nothing with `problem`.
@@ -67,11 +71,15 @@ internal spec fn Settings.meets_requirement(self, setting: InvalidSetting) -> Bo
   match setting {
     :window => @window >= 1
     :max_age => if @max_age is some(age) { age > 0s }
-    :failure_limit => @failure_limit >= 1 and @failure_limit <= @window
+    :failure_limit => if @failure_limit is some(limit) { limit >= 1 and limit <= @window }
     :slow_duration => if @slow_calls is some(slow) { slow.duration > 0s }
-    :slow_limit => if @slow_calls is some(slow) { slow.limit >= 1 and slow.limit <= @window }
+    :slow_limit => if @slow_calls is some(slow) and slow.limit is some(limit) {
+      limit >= 1 and limit <= @window
+    }
     :cool_down => @cool_down >= 0s
     :trials => @trials >= 1
     :trial_timeout => @trial_timeout > 0s
+    :no_limit =>
+      @failure_limit is not none or (@slow_calls is some(slow) and slow.limit is not none)
   }
 }

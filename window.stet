@@ -13,13 +13,13 @@ pub fn Window.new() -> Window {
   Window {}
 }
 
-// Counts a result, and returns whether it brought the recent calls to a limit.
+// Counts a result, and returns whether it brought the recent calls to a limit. A kind of call whose
+// limit is off isn't stored, since nothing would keep a wide window from filling with them.
 // Without `inline`, test/large.stet takes about 1.3 times as long.
 pub inline fn Window.add(edit self, call: Call, time: MonotonicTime, settings: Settings) -> Bool {
   proved require settings.problem() is none and @is_valid_at(time, settings)
-  proved require if call.is_slow { settings.slow_calls is not none }
 
-  claim @has_added(old self, call, time)
+  claim @has_added(old self, call, time, settings)
   claim result == (old self).reaches_limit_with(call, time, settings)
   claim @is_valid_at(time, settings)
   claim if not result and (old self).stores_less_than_limits(settings) {
@@ -28,11 +28,12 @@ pub inline fn Window.add(edit self, call: Call, time: MonotonicTime, settings: S
 
   @calls += 1
   mark = Mark { number: @calls, time }
-  has_too_many_failures =
-    call.has_failed and @failures.add(mark, settings) >= settings.failure_limit
+  has_too_many_failures = call.has_failed
+    and settings.failure_limit is some(limit)
+    and @failures.add(mark, settings) >= limit
   has_too_many_slow_calls = call.is_slow
-    and settings.slow_calls is some(slow)
-    and @slow_calls.add(mark, settings) >= slow.limit
+    and settings.slow_limit() is some(limit)
+    and @slow_calls.add(mark, settings) >= limit
 
   has_too_many_failures or has_too_many_slow_calls
 }
@@ -44,13 +45,25 @@ pub spec fn Window.is_empty(self) -> Bool {
 }
 
 // Whether this is `before` with one more result.
-pub spec fn Window.has_added(self, before: Window, call: Call, time: MonotonicTime) -> Bool {
+pub spec fn Window.has_added(
+  self,
+  before: Window,
+  call: Call,
+  time: MonotonicTime,
+  settings: Settings,
+) -> Bool {
   mark = Mark { number: @calls, time }
+  adds_failure = call.has_failed and settings.failure_limit is not none
+  adds_slow_call = call.is_slow and settings.slow_calls is some(slow) and slow.limit is not none
   @calls == before.calls + 1
     and @failures.history
-      == (if call.has_failed { before.failures.history + [mark] } else { before.failures.history })
+      == (if adds_failure { before.failures.history + [mark] } else { before.failures.history })
     and @slow_calls.history
-      == (if call.is_slow { before.slow_calls.history + [mark] } else { before.slow_calls.history })
+      == (if adds_slow_call {
+        before.slow_calls.history + [mark]
+      } else {
+        before.slow_calls.history
+      })
 }
 
 // Whether one more result would bring the recent failures or slow calls to their limit.
@@ -62,8 +75,11 @@ pub spec fn Window.reaches_limit_with(
 ) -> Bool {
   failures = @failures.count_recent(@calls + 1, time, settings) + 1
   slow_calls = @slow_calls.count_recent(@calls + 1, time, settings) + 1
-  (call.has_failed and failures >= settings.failure_limit)
-    or (call.is_slow and settings.slow_calls is some(slow) and slow_calls >= slow.limit)
+  (call.has_failed and settings.failure_limit is some(limit) and failures >= limit)
+    or (call.is_slow
+      and settings.slow_calls is some(slow)
+      and slow.limit is some(limit)
+      and slow_calls >= limit)
 }
 
 // How many of the failures so far will still be recent after `more` results.
@@ -75,7 +91,9 @@ pub spec fn Window.is_valid_at(self, time: MonotonicTime, settings: Settings) ->
   @failures.is_valid_at(@calls, time, settings) and @slow_calls.is_valid_at(@calls, time, settings)
 }
 
+// It stores nothing for a limit that's off.
 pub spec fn Window.stores_less_than_limits(self, settings: Settings) -> Bool {
-  @failures.stored() < settings.failure_limit
-    and @slow_calls.stored() < (if settings.slow_calls is some(slow) { slow.limit } else { 1 })
+  @failures.stored() < (settings.failure_limit else 1)
+    and @slow_calls.stored()
+      < (if settings.slow_calls is some(slow) { slow.limit else 1 } else { 1 })
 }

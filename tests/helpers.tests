@@ -22,14 +22,23 @@ pub fn make_calls(edit circuit: Breaker<Int>, statuses: [Int], elapsed: Duration
 pub fn small_settings(edit rng: random.Rng) -> Settings {
   window = 1 + rng.below(6)
   max_age = (1 + rng.below(8)) * 1s
-  slow_calls = SlowCalls { duration: (1 + rng.below(4)) * 1s, limit: 1 + rng.below(window) }
-  Settings {
+  slow_calls = SlowCalls { duration: (1 + rng.below(4)) * 1s, limit: limit_up_to(window, edit rng) }
+  settings = Settings {
     window,
     max_age: if rng.below(2) == 0 { max_age } else { none },
-    failure_limit: 1 + rng.below(window),
+    failure_limit: limit_up_to(window, edit rng),
     slow_calls: if rng.below(2) == 0 { slow_calls } else { none },
     cool_down: rng.below(4) * 1s,
     trials: 1 + rng.below(3),
     trial_timeout: (1 + rng.below(5)) * 1s,
   }
+
+  has_limit = settings.failure_limit is not none
+    or (settings.slow_calls is some(slow) and slow.limit is not none)
+  if has_limit { settings } else { small_settings(edit rng) }
+}
+
+// One limit in three is off.
+fn limit_up_to(most: Int, edit rng: random.Rng) -> Int? {
+  if rng.below(3) == 0 { none } else { 1 + rng.below(most) }
 }

@@ -83,8 +83,10 @@ fn Model.record(edit self, number: Int, has_failed: Bool, now: Int) -> Receipt {
 fn Model.has_too_many(self) -> Bool {
   recent = @results.last_items(@settings.window)
     .filter(each => (@clock - each.time) * 1s < (@settings.max_age else forever))
-  recent.count(each => each.has_failed) >= @settings.failure_limit
-    or (@settings.slow_calls is some(slow) and recent.count(each => each.is_slow) >= slow.limit)
+  (@settings.failure_limit is some(limit) and recent.count(each => each.has_failed) >= limit)
+    or (@settings.slow_calls is some(slow)
+      and slow.limit is some(limit)
+      and recent.count(each => each.is_slow) >= limit)
 }
 
 // Runs random events through both, and returns the changes of state that it saw.

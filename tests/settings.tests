@@ -55,6 +55,22 @@ test "a limit on slow calls has to be one that the window can reach" {
   expect new_breaker(Settings { window: 20, slow_calls }) fails :slow_limit
 }
 
+test "a limit that's off doesn't have to fit the window" {
+  slow_calls = SlowCalls { duration: 1s, limit: 1 }
+  expect new_breaker(Settings { window: 1, failure_limit: none, slow_calls }) succeeds
+}
+
+test "a limit can be given as any whole number, as it could before it was optional" {
+  limit: u8 = 3
+  slow_calls = SlowCalls { duration: 1s, limit }
+  expect new_breaker(Settings { failure_limit: limit, slow_calls }) succeeds
+}
+
+test "at least one limit has to be on" {
+  slow_calls: SlowCalls? = each(none, SlowCalls { duration: 1s, limit: none })
+  expect new_breaker(Settings { failure_limit: none, slow_calls }) fails :no_limit
+}
+
 test "recovery needs a trial, and a cool-down that isn't negative" {
   expect new_breaker(Settings { trials: each(0, -1) }) fails :trials
   expect new_breaker(Settings { cool_down: -1us }) fails :cool_down
@@ -88,5 +104,9 @@ test "each message names its own setting, and what's allowed" {
     ("cool_down", "the circuit breaker's cool_down can't be negative"),
     ("trials", "the circuit breaker's trials must be at least 1"),
     ("trial_timeout", "the circuit breaker's trial_timeout must be positive"),
+    (
+      "no_limit",
+      "the circuit breaker's limits can't all be off: set failure_limit or slow_calls.limit",
+    ),
   ]
 }

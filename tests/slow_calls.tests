@@ -75,3 +75,22 @@ test "no call is slow unless the settings say so" {
   make_call(edit circuit, 200, 100h, 200h)
   expect circuit.state(at(200h)) == :closed
 }
+
+test "with the failure count off, only slow calls open it, but a failed trial still reopens it" {
+  var circuit = new_breaker(Settings { ..settings, failure_limit: none })
+  make_calls(edit circuit, List.filled(50, 500))
+  make_call(edit circuit, 200, 0s, 2s)
+  make_call(edit circuit, 200, 2s, 4s)
+  expect circuit.ask(at(4s)) fails :open(10s)
+  make_calls(edit circuit, [500], 14s)
+  expect circuit.ask(at(14s)) fails :open(10s)
+}
+
+test "with the slow count off, slow calls don't open it, but a slow trial still reopens it" {
+  var circuit =
+    new_breaker(Settings { ..settings, slow_calls: SlowCalls { duration: 2s, limit: none } })
+  for number in 0..50 { make_call(edit circuit, 200, number * 2s, (number + 1) * 2s) }
+  make_calls(edit circuit, [500, 500], 100s)
+  make_call(edit circuit, 200, 110s, 112s)
+  expect circuit.ask(at(112s)) fails :open(10s)
+}
