@@ -12,12 +12,15 @@ must only panic explicitly
 
 import clock { random_id }
 import ./settings as config
+import ./slices as sliced { Slices }
 import ./trials { Trials }
 import ./window { Call, Window }
 
 pub type Settings = config.Settings
 pub type SlowCalls = config.SlowCalls
+pub type Rates = config.Rates
 pub type InvalidSetting = config.InvalidSetting
+pub type Counts = sliced.Counts
 
 // What an outcome says about the health of whatever was called.
 pub type Verdict = success | failure
@@ -52,6 +55,9 @@ pub unique type Breaker<Outcome> {
   judge: fn(Outcome) -> Verdict,
   settings: Settings,
   phase: Phase,
+  // The results of the latest closed period, if there are rates. They're kept until the next one
+  // begins, to explain the opening.
+  slices: Slices?,
   // Counts the changes of state, so that no two periods have the same number.
   period: Size = 0,
   latest: MonotonicTime = MonotonicTime.distant_past(),
@@ -104,7 +110,7 @@ pub fn Breaker.with_id(
   }
 
   if settings.problem() is some(problem) { fail problem }
-  Breaker { id, judge, settings, phase: :closed(Window.new()) }
+  Breaker { id, judge, settings, phase: :closed(Window.new()), slices: empty_slices(settings) }
 }
 
 // Returns the state that `ask` would find at this time.
@@ -120,6 +126,13 @@ pub fn Breaker.state(self, now: MonotonicTime) -> State {
   }
 
   if @cool_down_left(since, time) > 0s { :open } else { :half_open }
+}
+
+// Returns the numbers that the rates go by at this time, or none if there are no rates. From an
+// opening until the breaker closes, they stay as they were just after the result that opened it.
+pub fn Breaker.recent(self, now: MonotonicTime) -> Counts? {
+  slices = try @slices
+  slices.recent(if @phase is :closed(_) { @time_for(now) } else { slices.latest })
 }
 
 // Asks for permission to make one call.
@@ -249,13 +262,17 @@ pub fn Breaker.record(
   }
 
   match edit @phase {
-    :closed(window) => if window.add(call, time, @settings) { @enter(:open(time)) }
+    :closed(window) => {
+      if edit @slices is some(slices) { slices.add(call, time) }
+      if window.add(call, time, @settings) { @enter(:open(time)) }
+    }
     :open(_) => never
     :half_open(trials) => {
       if call.has_failed or call.is_slow {
         @enter(:open(time))
       } else if trials.passed + 1 == @settings.trials {
         @enter(:closed(Window.new()))
+        @slices = empty_slices(@settings)
       } else {
         trials.pass(ticket.issued_at)
       }
@@ -264,6 +281,8 @@ pub fn Breaker.record(
 
   :counted
 }
+
+fn empty_slices(settings: Settings) -> Slices? { Slices.new(try settings.rates) }
 
 // A ticket that has this period's number, but that it didn't issue, is from a breaker that was
 // given the same id.

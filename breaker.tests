@@ -6,14 +6,15 @@ pub type Snapshot<Outcome> {
   judge: fn(Outcome) -> Verdict,
   settings: Settings,
   phase: Phase,
+  slices: Slices?,
   period: Size,
   latest: MonotonicTime,
 }
 
 pub fn snapshot<Outcome>(circuit: Breaker<Outcome>) -> Snapshot<Outcome> {
   // This pattern has no `..`, so it stops compiling if a breaker gets another field.
-  Breaker { id, judge, settings, phase, period, latest } = circuit
-  Snapshot { id, judge, settings, phase, period, latest }
+  Breaker { id, judge, settings, phase, slices, period, latest } = circuit
+  Snapshot { id, judge, settings, phase, slices, period, latest }
 }
 
 // The claim only bounds the count, so this shows that the trials are really counted.
@@ -33,12 +34,13 @@ test "an ordinary breaker differs from one with a given id in nothing but the id
 test "snapshots differ if any one field does" {
   var circuit = Breaker<Verdict>.with_id(1, as_is)
   before = snapshot(circuit)
-  match each(0..6) {
+  match each(0..7) {
     0 => circuit.id = 2
     1 => circuit.judge = always_fails
     2 => circuit.settings = Settings { trials: 1 }
     3 => circuit.record(circuit.ask(circuit.latest), :success, circuit.latest)
     4 => circuit.period = 1
+    5 => circuit.slices = Slices.new(Rates {})
     else => circuit.latest += 1us
   }
 

@@ -9,6 +9,8 @@ pub data Settings {
   failure_limit: Int? = 10,
   // With none, no call is slow, since no default would suit both a sensor and a web service.
   slow_calls: SlowCalls? = none,
+  // With none, the breaker goes by the counts alone, and has no numbers to read.
+  rates: Rates? = none,
   // How long the breaker stays open before it tests recovery.
   cool_down: Duration = 30s,
   // How many calls it admits to test recovery. It closes once they have all gone well.
@@ -24,6 +26,15 @@ pub data SlowCalls {
   limit: Int?,
 }
 
+// Rates have their own recent calls, so `window` and `max_age` play no part in them.
+pub data Rates {
+  // Time is cut into slices of this length, from the first result since the breaker was made or
+  // last closed.
+  slice: Duration = 1s,
+  // The recent calls are those in this many of the latest slices, including the current one.
+  slices: Int = 60,
+}
+
 // Each case names the setting that's wrong.
 pub table InvalidSetting | requirement: Str {
   window                 | "window must be at least 1"
@@ -35,6 +46,8 @@ pub table InvalidSetting | requirement: Str {
   trials                 | "trials must be at least 1"
   trial_timeout          | "trial_timeout must be positive"
   no_limit               | "limits can't all be off: set failure_limit or slow_calls.limit"
+  slice                  | "rates.slice must be positive"
+  slices                 | "rates.slices must be from 1 to 10,000"
 }
 
 InvalidSetting is Shown {
@@ -54,6 +67,11 @@ internal fn Settings.problem(self) -> InvalidSetting? {
   if @cool_down < 0s { return :cool_down }
   if @trials < 1 { return :trials }
   if @trial_timeout <= 0s { return :trial_timeout }
+  if @rates is some(rates) {
+    if rates.slice <= 0s { return :slice }
+    if not 1 <= rates.slices <= 10_000 { return :slices }
+  }
+
   if @failure_limit is none and @slow_limit() is none { return :no_limit }
   none
 }
@@ -81,5 +99,7 @@ internal spec fn Settings.meets_requirement(self, setting: InvalidSetting) -> Bo
     :trial_timeout => @trial_timeout > 0s
     :no_limit =>
       @failure_limit is not none or (@slow_calls is some(slow) and slow.limit is not none)
+    :slice => if @rates is some(rates) { rates.slice > 0s }
+    :slices => if @rates is some(rates) { rates.slices >= 1 and rates.slices <= 10_000 }
   }
 }

@@ -49,7 +49,7 @@ done
 
 # So could changing the breaker behind its methods' backs.
 other='other = breaker.Breaker<breaker.Verdict>.new(judge)'
-for field in id judge settings phase period latest; do
+for field in id judge settings phase slices period latest; do
   rejects private-field "$other" "circuit.$field = other.$field" "$hand_back"
 done
 

@@ -1,4 +1,4 @@
-import breaker { Breaker, Settings, SlowCalls, Verdict }
+import breaker { Breaker, Counts, Settings, SlowCalls, Verdict }
 import random
 
 // The outcomes in these tests are HTTP statuses.
@@ -9,6 +9,15 @@ pub fn judge(status: Int) -> Verdict {
 pub fn new_breaker(settings: Settings) -> Breaker<Int> { Breaker<Int>.new(judge, settings) }
 
 pub fn at(elapsed: Duration) -> MonotonicTime { MonotonicTime.distant_past() + elapsed }
+
+pub fn counts(calls: Size, failures: Size, slow_calls: Size) -> Counts {
+  Counts { calls, failures, slow_calls }
+}
+
+pub fn make_call(edit circuit: Breaker<Int>, status: Int, start: Duration, end: Duration) {
+  ticket = circuit.ask(at(start))
+  expect circuit.record(ticket, status, at(end)) == :counted
+}
 
 // Makes a call for each status, one after another, which takes no time.
 pub fn make_calls(edit circuit: Breaker<Int>, statuses: [Int], elapsed: Duration = 0s) {

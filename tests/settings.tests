@@ -1,4 +1,4 @@
-import breaker { Breaker, InvalidSetting, Settings, SlowCalls, snapshot }
+import breaker { Breaker, InvalidSetting, Rates, Settings, SlowCalls, snapshot }
 import ./helpers { at, judge, make_calls, new_breaker }
 
 test "the default settings are valid" { _ = new_breaker(Settings {}) }
@@ -9,12 +9,14 @@ test "the defaults are those in the README" {
     max_age: none,
     failure_limit: 10,
     slow_calls: none,
+    rates: none,
     cool_down: 30s,
     trials: 3,
     trial_timeout: 60s,
   }
 
   expect Settings {} == documented
+  expect Rates {} == Rates { slice: 1s, slices: 60 }
   expect snapshot(Breaker<Int>.with_id(0, judge))
     == snapshot(Breaker<Int>.with_id(0, judge, documented))
 }
@@ -71,6 +73,25 @@ test "at least one limit has to be on" {
   expect new_breaker(Settings { failure_limit: none, slow_calls }) fails :no_limit
 }
 
+// Makes a breaker in each of the two ways.
+fn make_either_way(settings: Settings) -> Breaker<Int> {
+  if each(true, false) {
+    Breaker<Int>.new(judge, settings)
+  } else {
+    Breaker<Int>.with_id(7, judge, settings)
+  }
+}
+
+test "a slice has to take some time" {
+  expect make_either_way(Settings { rates: Rates { slice: each(0s, -1s) } }) fails :slice
+  expect make_either_way(Settings { rates: Rates { slice: 1us } }) succeeds
+}
+
+test "there are from 1 to 10,000 slices" {
+  expect make_either_way(Settings { rates: Rates { slices: each(0, 10_001) } }) fails :slices
+  expect make_either_way(Settings { rates: Rates { slices: each(1, 10_000) } }) succeeds
+}
+
 test "recovery needs a trial, and a cool-down that isn't negative" {
   expect new_breaker(Settings { trials: each(0, -1) }) fails :trials
   expect new_breaker(Settings { cool_down: -1us }) fails :cool_down
@@ -81,12 +102,7 @@ test "a trial needs some time to come back" {
 }
 
 test "both ways to make a breaker refuse a setting with the same message" {
-  settings = Settings { trials: 0 }
-  _ = (if each(true, false) {
-    Breaker<Int>.new(judge, settings)
-  } else {
-    Breaker<Int>.with_id(7, judge, settings)
-  }) catch problem {
+  _ = make_either_way(Settings { trials: 0 }) catch problem {
     expect "{problem}" == "the circuit breaker's trials must be at least 1"
     return
   }
@@ -108,5 +124,7 @@ test "each message names its own setting, and what's allowed" {
       "no_limit",
       "the circuit breaker's limits can't all be off: set failure_limit or slow_calls.limit",
     ),
+    ("slice", "the circuit breaker's rates.slice must be positive"),
+    ("slices", "the circuit breaker's rates.slices must be from 1 to 10,000"),
   ]
 }

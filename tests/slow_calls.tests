@@ -1,16 +1,11 @@
-import breaker { Breaker, Settings, SlowCalls }
-import ./helpers { at, make_calls, new_breaker }
+import breaker { Settings, SlowCalls }
+import ./helpers { at, make_call, make_calls, new_breaker }
 
 const settings = Settings {
   window: 3,
   failure_limit: 2,
   slow_calls: SlowCalls { duration: 2s, limit: 2 },
   cool_down: 10s,
-}
-
-fn make_call(edit circuit: Breaker<Int>, status: Int, start: Duration, end: Duration) {
-  ticket = circuit.ask(at(start))
-  expect circuit.record(ticket, status, at(end)) == :counted
 }
 
 test "slow calls open the breaker, even if they succeed" {
