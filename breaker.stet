@@ -263,8 +263,8 @@ pub fn Breaker.record(
 
   match edit @phase {
     :closed(window) => {
-      if edit @slices is some(slices) { slices.add(call, time) }
-      if window.add(call, time, @settings) { @enter(:open(time)) }
+      has_reached_rate = edit @slices is some(slices) and slices.add(call, time)
+      if window.add(call, time, @settings) or has_reached_rate { @enter(:open(time)) }
     }
     :open(_) => never
     :half_open(trials) => {

@@ -33,6 +33,12 @@ pub data Rates {
   slice: Duration = 1s,
   // The recent calls are those in this many of the latest slices, including the current one.
   slices: Int = 60,
+  // No rate opens the breaker on fewer recent calls than this.
+  min_calls: Int = 20,
+  // A failure opens it if at least this percentage of the recent calls have then failed.
+  failure_percent: Int? = 50,
+  // The same for a slow call. It takes `slow_calls` to say which those are.
+  slow_percent: Int? = none,
 }
 
 // Each case names the setting that's wrong.
@@ -45,9 +51,13 @@ pub table InvalidSetting | requirement: Str {
   cool_down              | "cool_down can't be negative"
   trials                 | "trials must be at least 1"
   trial_timeout          | "trial_timeout must be positive"
-  no_limit               | "limits can't all be off: set failure_limit or slow_calls.limit"
+  no_limit               | "limits can't all be off: set failure_limit, slow_calls.limit or a percentage in rates"
   slice                  | "rates.slice must be positive"
   slices                 | "rates.slices must be from 1 to 10,000"
+  min_calls              | "rates.min_calls must be at least 1"
+  failure_percent        | "rates.failure_percent must be from 1 to 100"
+  slow_percent           | "rates.slow_percent must be from 1 to 100"
+  no_slow_duration       | "rates.slow_percent needs a slow_calls.duration"
 }
 
 InvalidSetting is Shown {
@@ -70,13 +80,23 @@ internal fn Settings.problem(self) -> InvalidSetting? {
   if @rates is some(rates) {
     if rates.slice <= 0s { return :slice }
     if not 1 <= rates.slices <= 10_000 { return :slices }
+    if rates.min_calls < 1 { return :min_calls }
+    if rates.failure_percent is some(percent) and not 1 <= percent <= 100 {
+      return :failure_percent
+    }
+
+    if rates.slow_percent is some(percent) {
+      if not 1 <= percent <= 100 { return :slow_percent }
+      if @slow_calls is none { return :no_slow_duration }
+    }
   }
 
-  if @failure_limit is none and @slow_limit() is none { return :no_limit }
+  limits = [@failure_limit, @slow_limit(), @rates?.failure_percent, @rates?.slow_percent]
+  if limits.all(limit => limit is none) { return :no_limit }
   none
 }
 
-internal fn Settings.slow_limit(self) -> Int? { (try @slow_calls).limit }
+internal fn Settings.slow_limit(self) -> Int? { @slow_calls?.limit }
 
 // The claims are written in terms of these definitions, which are never compiled. They say what
 // each setting's message says, and share nothing with `problem`.
@@ -97,9 +117,21 @@ internal spec fn Settings.meets_requirement(self, setting: InvalidSetting) -> Bo
     :cool_down => @cool_down >= 0s
     :trials => @trials >= 1
     :trial_timeout => @trial_timeout > 0s
-    :no_limit =>
-      @failure_limit is not none or (@slow_calls is some(slow) and slow.limit is not none)
+    :no_limit => @failure_limit is not none
+      or (@slow_calls is some(slow) and slow.limit is not none)
+      or (@rates is some(rates)
+        and (rates.failure_percent is not none or rates.slow_percent is not none))
     :slice => if @rates is some(rates) { rates.slice > 0s }
     :slices => if @rates is some(rates) { rates.slices >= 1 and rates.slices <= 10_000 }
+    :min_calls => if @rates is some(rates) { rates.min_calls >= 1 }
+    :failure_percent => if @rates is some(rates) and rates.failure_percent is some(percent) {
+      percent >= 1 and percent <= 100
+    }
+    :slow_percent => if @rates is some(rates) and rates.slow_percent is some(percent) {
+      percent >= 1 and percent <= 100
+    }
+    :no_slow_duration => if @rates is some(rates) and rates.slow_percent is not none {
+      @slow_calls is not none
+    }
   }
 }

@@ -24,7 +24,8 @@ pub type Slices {
 
 pub fn Slices.new(rates: Rates) -> Slices { Slices { rates } }
 
-pub fn Slices.add(edit self, call: Call, time: MonotonicTime) {
+// Counts a result, and returns whether it left its kind at or above a percentage.
+pub fn Slices.add(edit self, call: Call, time: MonotonicTime) -> Bool {
   if @stored.is_empty() { @start = time }
   @latest = time
   current = @number_at(time)
@@ -39,6 +40,17 @@ pub fn Slices.add(edit self, call: Call, time: MonotonicTime) {
   }
 
   @total = @total.with_call(call)
+  if not call.has_failed and not call.is_slow { return false }
+
+  recent = @recent(time)
+  recent.calls >= @rates.min_calls
+    and ((call.has_failed and reaches(recent.failures, recent.calls, @rates.failure_percent))
+      or (call.is_slow and reaches(recent.slow_calls, recent.calls, @rates.slow_percent)))
+}
+
+// It multiplies both sides, so that nothing is rounded.
+fn reaches(part: Size, whole: Size, percentage: Int?) -> Bool {
+  percentage is some(percent) and part * 100 >= whole * percent
 }
 
 // At the time of the latest result, this takes constant time, since the first slice is recent.

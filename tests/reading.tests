@@ -5,7 +5,7 @@ import ./helpers { at, counts, make_call, make_calls, new_breaker }
 const settings = Settings {
   window: 3,
   failure_limit: 3,
-  rates: Rates { slice: 10s, slices: 3 },
+  rates: Rates { slice: 10s, slices: 3, failure_percent: none },
   cool_down: 10s,
   trials: 1,
 }

@@ -16,7 +16,8 @@ test "the defaults are those in the README" {
   }
 
   expect Settings {} == documented
-  expect Rates {} == Rates { slice: 1s, slices: 60 }
+  expect Rates {}
+    == Rates { slice: 1s, slices: 60, min_calls: 20, failure_percent: 50, slow_percent: none }
   expect snapshot(Breaker<Int>.with_id(0, judge))
     == snapshot(Breaker<Int>.with_id(0, judge, documented))
 }
@@ -70,7 +71,26 @@ test "a limit can be given as any whole number, as it could before it was option
 
 test "at least one limit has to be on" {
   slow_calls: SlowCalls? = each(none, SlowCalls { duration: 1s, limit: none })
-  expect new_breaker(Settings { failure_limit: none, slow_calls }) fails :no_limit
+  rates: Rates? = each(none, Rates { failure_percent: none })
+  expect make_either_way(Settings { failure_limit: none, slow_calls, rates }) fails :no_limit
+}
+
+test "any one limit is enough" {
+  rates = Rates { failure_percent: none }
+  all_off = Settings {
+    failure_limit: none,
+    slow_calls: SlowCalls { duration: 1s, limit: none },
+    rates,
+  }
+
+  expect make_either_way(
+    each(
+      Settings { ..all_off, failure_limit: 1 },
+      Settings { ..all_off, slow_calls: SlowCalls { duration: 1s, limit: 1 } },
+      Settings { ..all_off, rates: Rates { ..rates, failure_percent: 1 } },
+      Settings { ..all_off, rates: Rates { ..rates, slow_percent: 100 } },
+    )
+  ) succeeds
 }
 
 // Makes a breaker in each of the two ways.
@@ -90,6 +110,27 @@ test "a slice has to take some time" {
 test "there are from 1 to 10,000 slices" {
   expect make_either_way(Settings { rates: Rates { slices: each(0, 10_001) } }) fails :slices
   expect make_either_way(Settings { rates: Rates { slices: each(1, 10_000) } }) succeeds
+}
+
+test "a rate needs at least one call" {
+  expect make_either_way(Settings { rates: Rates { min_calls: each(0, -1) } }) fails :min_calls
+}
+
+test "a percentage is from 1 to 100" {
+  percent = each(0, 101)
+  slow_calls = SlowCalls { duration: 1s, limit: none }
+  expect make_either_way(Settings {
+    rates: Rates { failure_percent: percent },
+  }) fails :failure_percent
+
+  expect make_either_way(Settings {
+    slow_calls,
+    rates: Rates { slow_percent: percent },
+  }) fails :slow_percent
+}
+
+test "a slow percentage needs a slow duration" {
+  expect make_either_way(Settings { rates: Rates { slow_percent: 50 } }) fails :no_slow_duration
 }
 
 test "recovery needs a trial, and a cool-down that isn't negative" {
@@ -122,9 +163,13 @@ test "each message names its own setting, and what's allowed" {
     ("trial_timeout", "the circuit breaker's trial_timeout must be positive"),
     (
       "no_limit",
-      "the circuit breaker's limits can't all be off: set failure_limit or slow_calls.limit",
+      "the circuit breaker's limits can't all be off: set failure_limit, slow_calls.limit or a percentage in rates",
     ),
     ("slice", "the circuit breaker's rates.slice must be positive"),
     ("slices", "the circuit breaker's rates.slices must be from 1 to 10,000"),
+    ("min_calls", "the circuit breaker's rates.min_calls must be at least 1"),
+    ("failure_percent", "the circuit breaker's rates.failure_percent must be from 1 to 100"),
+    ("slow_percent", "the circuit breaker's rates.slow_percent must be from 1 to 100"),
+    ("no_slow_duration", "the circuit breaker's rates.slow_percent needs a slow_calls.duration"),
   ]
 }
