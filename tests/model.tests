@@ -1,9 +1,9 @@
 // Compares the breaker with a slow model, which remembers every call and lets time pass a second at
 // a time. The model shares no code with the breaker.
 
-import breaker { Breaker, Receipt, Refusal, Settings, State, Ticket }
+import breaker { Breaker, Counts, Rates, Receipt, Refusal, Settings, SlowCalls, State, Ticket }
 import random
-import ./helpers { at, new_breaker, small_settings }
+import ./helpers { at, counts, new_breaker, small_settings }
 
 data Result { time: Int, has_failed: Bool, is_slow: Bool }
 
@@ -17,6 +17,8 @@ data Model {
   changed_at: Int = 0,
   calls: List<ModelCall> = [],
   results: List<Result> = [],
+  // The reading just after the last result that it counted while closed.
+  last_reading: Counts? = none,
 }
 
 fn Model.change_to(edit self, state: State) {
@@ -70,7 +72,8 @@ fn Model.record(edit self, number: Int, has_failed: Bool, now: Int) -> Receipt {
   is_slow = @settings.slow_calls is some(slow) and took >= slow.duration
   @results.push(Result { time: @clock, has_failed, is_slow })
   if @state == :closed {
-    if @has_too_many() { @change_to(:open) }
+    @last_reading = @reading_at(@clock)
+    if @has_too_many() or @trips_rate(has_failed, is_slow) { @change_to(:open) }
   } else if has_failed or is_slow {
     @change_to(:open)
   } else if @results.size == @settings.trials {
@@ -89,10 +92,34 @@ fn Model.has_too_many(self) -> Bool {
       and recent.count(each => each.is_slow) >= limit)
 }
 
+fn Model.reading_at(self, now: Int) -> Counts? {
+  rates = try @settings.rates
+  if @state != :closed { return @last_reading }
+  first = @results.first() else return counts(0, 0, 0)
+
+  // It steps to the end of the current slice, and then back over those that are recent.
+  var end = first.time
+  while end <= max(now, @clock) { end += rates.slice.seconds() }
+  recent = @results.filter(each => each.time >= end - rates.slices * rates.slice.seconds())
+  counts(recent.size, recent.count(each => each.has_failed), recent.count(each => each.is_slow))
+}
+
+fn Model.trips_rate(self, has_failed: Bool, is_slow: Bool) -> Bool {
+  rates = @settings.rates else return false
+  recent = @reading_at(@clock) else return false
+  if recent.calls < rates.min_calls { return false }
+
+  // A share reaches a whole number just when its whole part does.
+  (has_failed
+      and rates.failure_percent is some(percent)
+      and 100 * recent.failures / recent.calls >= percent)
+    or (is_slow
+      and rates.slow_percent is some(percent)
+      and 100 * recent.slow_calls / recent.calls >= percent)
+}
+
 // Runs random events through both, and returns the changes of state that it saw.
-fn compare_with_model(seed: u64) -> Set<(State, State)> {
-  var rng = random.new(seed)
-  settings = small_settings(edit rng)
+fn compare_with_model(settings: Settings, take rng: random.Rng) -> Set<(State, State)> {
   var circuit = new_breaker(settings), model = Model { settings }
   var tickets = List<Ticket<Int>>(), numbers = List<Int>(), now = 0
   var state = State.closed, changes = Set<(State, State)>()
@@ -112,6 +139,10 @@ fn compare_with_model(seed: u64) -> Set<(State, State)> {
     }
 
     expect circuit.state(at(now * 1s)) == model.state_at(now)
+    for second in [now, max(now + rng.below(16) - 3, 0)] {
+      expect circuit.recent(at(second * 1s)) == model.reading_at(second)
+    }
+
     if model.state_at(now) != state { changes.add((state, model.state_at(now))) }
     state = model.state_at(now)
   }
@@ -139,11 +170,38 @@ fn ask_both(
   tickets.push(circuit.ask(at(now * 1s)))
 }
 
-test "it makes the same decisions as the model" (seed: u64) { _ = compare_with_model(seed) }
+fn compare_with_any_settings(seed: u64) -> Set<(State, State)> {
+  var rng = random.new(seed)
+  settings = small_settings(edit rng)
+  compare_with_model(settings, rng)
+}
+
+test "it makes the same decisions as the model, and reads the same" (seed: u64) {
+  _ = compare_with_any_settings(seed)
+}
+
+test "the comparison opens and closes a breaker by each rate alone" {
+  rates = Rates { slice: 2s, slices: 3, min_calls: 3, failure_percent: none }
+  settings = Settings {
+    failure_limit: none,
+    slow_calls: SlowCalls { duration: 2s, limit: none },
+    rates: each(Rates { ..rates, failure_percent: 50 }, Rates { ..rates, slow_percent: 50 }),
+    cool_down: 1s,
+    trials: 1,
+    trial_timeout: 3s,
+  }
+
+  var changes = Set<(State, State)>()
+  for seed in 0..50 {
+    changes.add_all(compare_with_model(settings, random.new(u64(seed))))
+  }
+
+  expect changes.has((:closed, :open)) and changes.has((:half_open, :closed))
+}
 
 test "the comparison reaches every change of state" {
   var changes = Set<(State, State)>()
-  for seed in 0..200 { changes.add_all(compare_with_model(u64(seed))) }
+  for seed in 0..200 { changes.add_all(compare_with_any_settings(u64(seed))) }
   expect changes.has((:closed, :open)) and changes.has((:open, :half_open))
   expect changes.has((:half_open, :open)) and changes.has((:half_open, :closed))
 }

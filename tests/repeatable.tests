@@ -1,10 +1,10 @@
 // An id may be random, so it must have no effect on what a breaker does with its own tickets.
 
-import breaker { Breaker, Receipt, Refusal, State, Ticket }
+import breaker { Breaker, Counts, Receipt, Refusal, State, Ticket }
 import random
 import ./helpers { at, judge, new_breaker, small_settings }
 
-type Answer = admitted | refused(Refusal) | recorded(Receipt) | state(State)
+type Answer = admitted | refused(Refusal) | recorded(Receipt) | state(State) | recent(Counts?)
 
 // Returns every answer to the events that `rng` draws.
 fn answers(take circuit: Breaker<Int>, take rng: random.Rng) -> List<Answer> {
@@ -26,6 +26,7 @@ fn answers(take circuit: Breaker<Int>, take rng: random.Rng) -> List<Answer> {
     }
 
     log.push(:state(circuit.state(at(now))))
+    log.push(:recent(circuit.recent(at(now))))
   }
 
   log
