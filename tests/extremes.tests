@@ -1,5 +1,5 @@
-import breaker { Settings, SlowCalls }
-import ./helpers { at, make_calls, new_breaker }
+import breaker { Rates, Settings, SlowCalls }
+import ./helpers { at, counts, make_calls, new_breaker }
 
 const end_of_time = MonotonicTime.distant_future()
 const longest = end_of_time - MonotonicTime.distant_past()
@@ -32,6 +32,22 @@ test "the largest settings work" {
   ticket = circuit.ask(at(0s))
   circuit.record(ticket, 500, end_of_time)
   expect circuit.ask(end_of_time) fails :open(longest)
+}
+
+test "the longest slices keep a result to the end of time" {
+  rates = Rates { slice: longest, slices: 10_000, min_calls: Int.max_value(), failure_percent: 1 }
+  var circuit = new_breaker(Settings { failure_limit: none, rates })
+  make_calls(edit circuit, [500])
+  make_calls(edit circuit, [500], longest)
+  expect circuit.recent(end_of_time) == counts(2, 2, 0) and circuit.state(end_of_time) == :closed
+}
+
+test "the shortest slices cross the longest silence at once" {
+  rates = Rates { slice: 1us, slices: each(1, 10_000), min_calls: 1, failure_percent: 100 }
+  var circuit = new_breaker(Settings { failure_limit: none, rates })
+  make_calls(edit circuit, [200])
+  make_calls(edit circuit, [500], longest)
+  expect circuit.recent(end_of_time) == counts(1, 1, 0) and circuit.state(end_of_time) == :open
 }
 
 test "a result that's dated before its ticket isn't slow" {

@@ -1,9 +1,9 @@
-import breaker { Breaker, Receipt, Settings }
+import breaker { Breaker, Rates, Receipt, Settings }
 import cores
 import tasks
-import ./helpers { at, make_calls, new_breaker }
+import ./helpers { at, counts, make_calls, new_breaker }
 
-locked port Circuit = Breaker<Int> { ask, record, state }
+locked port Circuit = Breaker<Int> { ask, record, state, recent }
 
 const settings = Settings { failure_limit: 2, cool_down: 10s, trials: 3 }
 
@@ -34,6 +34,20 @@ test "of many failing calls that are out together, only those before the opening
     counted = receipts.count(receipt => receipt == :counted)
     expect counted == 2 and not receipts.has(:foreign)
     expect Circuit.state(at(11s - 1us)) == :open and Circuit.state(at(11s)) == :half_open
+  }
+}
+
+test "cores that record and read together see whole results, and none after a rate's opening" {
+  with Circuit = new_breaker(Settings { failure_limit: none, rates: Rates { min_calls: 4 } }) {
+    receipts = simulate(only: [], () => cores.map(List.filled(6, 500), status => {
+      receipt = try_call(status, at(0s))
+      recent = Circuit.recent(at(1s)) else panic("it has rates")
+      expect 1 <= recent.calls <= 4 and recent.failures == recent.calls
+      receipt
+    }))
+
+    expect receipts.count(receipt => receipt == :counted) == 4
+    expect Circuit.state(at(1s)) == :open and Circuit.recent(at(100h)) == counts(4, 4, 0)
   }
 }
 
