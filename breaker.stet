@@ -77,7 +77,9 @@ type Phase = closed(Window) | open(MonotonicTime) | half_open(Trials)
 
 // Returns a breaker that's closed, and draws an id that tells its tickets from any other's.
 // `judge` has to be a named function, since it's stored.
-pub fn Breaker.new(
+// Both ways to make one are `inline`, so that settings that are off can be compiled out. Without
+// that, test/large.stet takes about 1.15 times as long.
+pub inline fn Breaker.new(
   take judge: fn(Outcome) -> Verdict,
   settings: Settings = Settings {},
 ) -> Breaker<Outcome> fails InvalidSetting uses Random.bytes {
@@ -97,7 +99,7 @@ pub fn Breaker.new(
 
 // Like `new`, but needs no random numbers. Breakers that are given the same id may count each
 // other's tickets, so give each its own, even one that replaces another.
-pub fn Breaker.with_id(
+pub inline fn Breaker.with_id(
   id: Int,
   take judge: fn(Outcome) -> Verdict,
   settings: Settings = Settings {},
@@ -263,8 +265,9 @@ pub fn Breaker.record(
 
   match edit @phase {
     :closed(window) => {
-      has_reached_rate = edit @slices is some(slices) and slices.add(call, time)
-      if window.add(call, time, @settings) or has_reached_rate { @enter(:open(time)) }
+      var has_reached_limit = window.add(call, time, @settings)
+      if edit @slices is some(slices) and slices.add(call, time) { has_reached_limit = true }
+      if has_reached_limit { @enter(:open(time)) }
     }
     :open(_) => never
     :half_open(trials) => {
