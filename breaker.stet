@@ -64,6 +64,8 @@ pub unique type Breaker<Outcome> {
 }
   claim @settings.problem() is none
   claim @allows(@phase)
+  claim @slices?.rates == @settings.rates
+  claim if @slices is some(slices) { slices.latest <= @latest }
   claim every method {
     @id == old @id and @settings == old @settings and identical(@judge, old @judge)
   }
@@ -133,6 +135,12 @@ pub fn Breaker.state(self, now: MonotonicTime) -> State {
 // Returns the numbers that the rates go by at this time, or none if there are no rates. From an
 // opening until the breaker closes, they stay as they were just after the result that opened it.
 pub fn Breaker.recent(self, now: MonotonicTime) -> Counts? {
+  claim (result is none) == (@settings.rates is none)
+  claim if result is some(counts) and @slices is some(slices) {
+    counts.numbers()
+      == slices.numbers_at(if @state(now) == :closed { max(now, @latest) } else { slices.latest })
+  }
+
   slices = try @slices
   slices.recent(if @phase is :closed(_) { @time_for(now) } else { slices.latest })
 }
@@ -143,6 +151,7 @@ pub fn Breaker.ask(edit self, now: MonotonicTime) -> Ticket<Outcome> fails Refus
   spec time_asked = max(now, before.latest)
 
   claim @latest == time_asked and @state(now) == before.state(now)
+  claim identical(@slices, before.slices)
   claim match before.state(now) {
     :closed => succeeds and @period == before.period and identical(@phase, before.phase)
     :open => fails :open(_)
@@ -225,7 +234,9 @@ pub fn Breaker.record(
 
   // A result that isn't counted has no effect, though a trial's may be the first to find an expiry.
   claim if result == :counted {
-    @latest == time_back and @has_counted(before, seen, ticket.issued_at)
+    @latest == time_back
+      and @has_counted(before, seen, ticket.issued_at)
+      and @has_updated_slices(before, seen)
   } else if result == :late and ticket.period == before.period {
     @has_only_expired(before)
   } else {
@@ -285,7 +296,11 @@ pub fn Breaker.record(
   :counted
 }
 
-fn empty_slices(settings: Settings) -> Slices? { Slices.new(try settings.rates) }
+fn empty_slices(settings: Settings) -> Slices? {
+  proved require settings.problem() is none
+
+  Slices.new(try settings.rates)
+}
 
 // A ticket that has this period's number, but that it didn't issue, is from a breaker that was
 // given the same id.
@@ -334,6 +349,7 @@ spec fn Breaker.is_new(self, settings: Settings) -> Bool {
   @settings == settings
     and @phase is :closed(window)
     and window.is_empty()
+    and (if @slices is some(slices) { slices.is_empty() })
     and @stores_less_than_limits()
     and every now: MonotonicTime { @latest <= now }
 }
@@ -360,7 +376,8 @@ spec fn Breaker.has_counted(
   is_same_period = @period == before.period
   has_opened = @period > before.period and @phase is :open(since) and since == @latest
   match before.phase {
-    :closed(earlier) => if earlier.reaches_limit_with(call, @latest, @settings) {
+    :closed(earlier) => if earlier.reaches_limit_with(call, @latest, @settings)
+        or before.reaches_rate_with(call, @latest) {
       has_opened
     } else {
       is_same_period
@@ -378,6 +395,25 @@ spec fn Breaker.has_counted(
   }
 }
 
+// Whether one more result would trip a rate.
+spec fn Breaker.reaches_rate_with(self, call: Call, time: MonotonicTime) -> Bool {
+  @slices is some(slices) and slices.numbers_at(time).with_call(call).trips(call, slices.rates)
+}
+
+// The rates only take in a result that's counted while it's closed, and start again as it closes.
+spec fn Breaker.has_updated_slices(self, before: Breaker<Outcome>, call: Call) -> Bool {
+  if @slices is some(slices) and before.slices is some(earlier) {
+    if before.phase is :closed(_) {
+      slices.has_added(earlier, call, @latest)
+        and slices.numbers_at(@latest) == earlier.numbers_at(@latest).with_call(call)
+    } else if @phase is :closed(_) {
+      slices.is_empty()
+    } else {
+      identical(slices, earlier)
+    }
+  }
+}
+
 // Whether this is `before` at the moment that its oldest trial expired.
 spec fn Breaker.has_only_expired(self, before: Breaker<Outcome>) -> Bool {
   before.phase is :half_open(trials)
@@ -386,6 +422,7 @@ spec fn Breaker.has_only_expired(self, before: Breaker<Outcome>) -> Bool {
     and @period > before.period
     and @phase is :open(since)
     and since == @latest
+    and identical(@slices, before.slices)
 }
 
 // Whether a phase fits the settings, and holds no time later than the latest, and no trial that had

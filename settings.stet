@@ -135,3 +135,11 @@ internal spec fn Settings.meets_requirement(self, setting: InvalidSetting) -> Bo
     }
   }
 }
+
+// What the arithmetic on slices relies on.
+internal spec fn Rates.is_usable(self) -> Bool {
+  @slice > 0s
+    and @slices >= 1
+    and (if @failure_percent is some(percent) { 1 <= percent <= 100 })
+    and (if @slow_percent is some(percent) { 1 <= percent <= 100 })
+}
