@@ -295,6 +295,120 @@ internal fn opens_in_an_outage(edit circuit: Breaker<Verdict>, now: MonotonicTim
   false
 }
 
+// A rate decides by the numbers that can be read just after the result, which are those from just
+// before it, with that result added. Only a count that's on can open it otherwise.
+internal fn decides_by_its_reading(
+  edit circuit: Breaker<Verdict>,
+  take ticket: Ticket<Verdict>,
+  verdict: Verdict,
+  now: MonotonicTime,
+) -> ProofOnly<Bool> {
+  require circuit.state(now) == :closed
+
+  claim result
+
+  rates = circuit.settings.rates else return proof_only(true)
+  call = Call {
+    has_failed: circuit.judge(verdict) == :failure,
+    is_slow: circuit.settings.slow_calls is some(slow) and now - ticket.issued_at >= slow.duration,
+  }
+
+  spec reaches_count = circuit.phase is :closed(window)
+    and window.reaches_limit_with(call, max(now, circuit.latest), circuit.settings)
+  before = circuit.recent(now) else return proof_only(false)
+  if circuit.record(ticket, verdict, now) != :counted { return proof_only(true) }
+  after = circuit.recent(now) else return proof_only(false)
+  proof_only(
+    after.numbers() == before.numbers().with_call(call)
+      and (circuit.state(now) != :closed) == (reaches_count or after.numbers().trips(call, rates))
+  )
+}
+
+// No late or foreign result alters the reading for any time.
+internal fn reads_only_counted_results(
+  edit circuit: Breaker<Verdict>,
+  take ticket: Ticket<Verdict>,
+  verdict: Verdict,
+  back_at: MonotonicTime,
+  read_at: MonotonicTime,
+) -> Bool {
+  claim result
+
+  before = circuit.recent(read_at)
+  circuit.record(ticket, verdict, back_at) == :counted or circuit.recent(read_at) == before
+}
+
+// Once it has opened, nothing alters the reading until it closes, with no recent calls.
+internal fn keeps_reading_until_closed(
+  edit circuit: Breaker<Verdict>,
+  take events: List<Event>,
+  times: (MonotonicTime, MonotonicTime),
+) -> Bool {
+  require circuit.state(times.0) != :closed
+
+  claim result
+
+  first = circuit.recent(times.0) else return true
+  spec slices = circuit.slices
+  for event in take events {
+    invariant circuit.phase is not :closed(_) and identical(circuit.slices, slices)
+
+    _ = apply(edit circuit, event)
+    if circuit.state(times.1) == :closed { return circuit.recent(times.1) == Counts {} }
+    if circuit.recent(times.1) != first { return false }
+  }
+
+  true
+}
+
+// Rates never cut off a service on too little evidence. With the counts off, it takes `min_calls`
+// results to open a breaker that has had none, whatever they are.
+internal fn needs_its_minimum(edit circuit: Breaker<Verdict>, take events: List<Event>) -> Bool {
+  proved require circuit.is_new(circuit.settings)
+  require circuit.settings.failure_limit is none and circuit.settings.slow_limit() is none
+
+  claim result
+
+  rates = circuit.settings.rates else return false
+  if events.size >= rates.min_calls { return true }
+  for done, event in take events {
+    invariant circuit.phase is :closed(_)
+      and circuit.slices is some(slices)
+      and slices.added() <= done
+
+    _ = apply(edit circuit, event)
+  }
+
+  circuit.state(circuit.latest) == :closed
+}
+
+// No valid failure percentage leaves a dead service unguarded. Once no recent call has succeeded,
+// `min_calls` failures in a row, with no time between them, open the breaker.
+internal fn rate_opens_in_an_outage(edit circuit: Breaker<Verdict>, now: MonotonicTime) -> Bool {
+  require circuit.judge(:failure) == :failure and circuit.state(now) == :closed
+
+  claim result
+
+  rates = circuit.settings.rates else return true
+  first = circuit.recent(now) else return false
+  if rates.failure_percent is none or first.failures != first.calls { return true }
+  spec time = max(now, circuit.latest)
+  for done in 0..rates.min_calls {
+    invariant circuit.judge(:failure) == :failure and max(now, circuit.latest) == time
+    invariant done < rates.min_calls
+      and circuit.phase is :closed(_)
+      and circuit.slices is some(slices)
+      and slices.numbers_at(time).failures == slices.numbers_at(time).calls
+      and slices.numbers_at(time).calls >= done
+
+    ticket = circuit.ask(now) catch _ { return false }
+    circuit.record(ticket, :failure, now)
+    if circuit.phase is :open(_) { return true }
+  }
+
+  false
+}
+
 // An id only says whose ticket it is. Two breakers that are alike but for their ids have the same
 // state, give the same answer to an `ask`, and are then still alike.
 internal fn asks_alike(

@@ -119,6 +119,11 @@ pub fn Slices.recent(self, time: MonotonicTime) -> Counts {
 
   claim result.numbers() == @numbers_at(time)
 
+  // No result is held against a service for longer than all of the slices together.
+  claim if (time - @latest).micros() >= @rates.slices * @rates.slice.micros() {
+    result == Counts {}
+  }
+
   current = slice_number(time - @start, @rates)
   for slice in @stored {
     if slice.is_recent(current, @rates) { return @total.since(slice.before) }
@@ -210,6 +215,8 @@ spec fn numbers_from(history: [Entry], first: Int) -> Numbers {
 spec fn Slices.slice_of(self, time: MonotonicTime) -> Int {
   (time - @start).micros() / @rates.slice.micros()
 }
+
+pub spec fn Slices.added(self) -> Int { @history.size }
 
 pub spec fn Slices.is_empty(self) -> Bool {
   @history.is_empty() and @latest == MonotonicTime.distant_past()

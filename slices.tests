@@ -17,3 +17,20 @@ test "a silence stores nothing" {
   _ = slices.add(good, at(100h))
   expect slices.stored.size == 1
 }
+
+// Many tests compare whole breakers to show that nothing changed, which relies on this.
+test "slices differ if any one field does" {
+  var slices = Slices.new(Rates {})
+  _ = slices.add(good, at(1s))
+  var other = copy slices
+  expect other == slices
+  match each(0..5) {
+    0 => other.rates = Rates { slices: 1 }
+    1 => other.start = at(0s)
+    2 => other.latest += 1us
+    3 => other.total.calls += 1
+    else => other.stored.clear()
+  }
+
+  expect other != slices
+}
