@@ -1,7 +1,9 @@
 # Notes
 
 ## Open questions about the spec
-None.
+- "Settings written for today's package work unchanged": does that cover code that reads a limit
+  back? `none` turns a count off, so `failure_limit` and `slow_calls.limit` are now optional. Setting
+  one is as before, but code that uses `settings.failure_limit` as a number needs an `else`.
 
 ## Rules that must always hold
 1. While the breaker is open, no call gets through, for the whole cool-down.

@@ -48,7 +48,35 @@ is held during your own call. Your judge does run under the lock, so a panic in 
 program, even from an isolated task.
 
 ```stet
-locked port Payments = Breaker<Reply> { ask, record, state }
+locked port Payments = Breaker<Reply> { ask, record, state, recent }
+```
+
+## Opening on a rate
+If no count suits both your busy and your quiet hours, import `Rates` too. These settings open the
+breaker when half of the last minute's calls have failed, or 1,000 have failed in a row.
+
+```stet
+settings = Settings {
+  window: 1000,
+  failure_limit: 1000,
+  rates: Rates { slice: 1s, slices: 60, min_calls: 5, failure_percent: 50 },
+}
+```
+At 200 calls a second, that rides out a two-second outage, and the count ends a longer one after
+five seconds. At one call in ten seconds, the rate notices a dead provider within a minute. Keep
+`min_calls` within what your quietest minute has, or the rate can't open it then.
+
+**The default count stays on until you change it.** With just `Settings { rates: Rates {} }`, 10
+failures among the last 20 results still open the breaker. To go by rates alone, add
+`failure_limit: none`.
+
+To choose a percentage, or to explain an opening, read the numbers that the rates go by. Rates with
+no percentage only watch.
+
+```stet
+if payments.recent(Clock.monotonic()) is some(recent) {
+  Console.print("of {recent.calls} calls, {recent.failures} failed and {recent.slow_calls} were slow")
+}
 ```
 
 ## Making a breaker
@@ -76,24 +104,44 @@ copy has the same id.
 | `ask(now)` | Returns a ticket. Or it fails with `:open(left)`, which holds the rest of the cool-down, or `:trials_taken`. |
 | `record(ticket, outcome, now)` | Uses the ticket up. Returns `:counted`, or else `:late` or `:foreign`, and then the result is ignored. |
 | `state(now)` | Returns `:closed`, `:open` or `:half_open`, as `ask` would find it at that time. It changes nothing. |
+| `recent(now)` | Returns `Counts { calls, failures, slow_calls }` for the rates' recent calls, or none if there are no rates. It changes nothing. |
 
 | Setting | Default | Meaning |
 |-|-|-|
 | `window` | 20 | Only this many of the latest results are recent. |
 | `max_age` | none | A result also stops being recent once it's this old. To go by time alone, set `window` to `Int.max_value()`. |
-| `failure_limit` | 10 | This many recent failures open the breaker. It can't be more than `window`, and if they're equal, it means failures in a row. |
-| `slow_calls` | none | A call that takes at least `duration` is slow, and `limit` recent ones open the breaker. A slow failure counts toward both limits. |
+| `failure_limit` | 10 | This many recent failures open the breaker. It can't be more than `window`, and if they're equal, it means failures in a row. `none` turns this count off. |
+| `slow_calls` | none | A call that takes at least `duration` is slow, and `limit` recent ones open the breaker. A slow failure counts toward both limits. `limit: none` turns this count off, and `duration` still says which calls and trials are slow. |
+| `rates` | none | A `Rates`, with the settings below. |
 | `cool_down` | 30s | How long it stays open. |
 | `trials` | 3 | How many calls it admits in each round of testing recovery. |
 | `trial_timeout` | 60s | A trial that's out for this long is abandoned. Make it longer than a healthy call takes, or the breaker can never close. |
 
+| In `Rates` | Default | Meaning |
+|-|-|-|
+| `slice` | 1s | The length of a slice of time. |
+| `slices` | 60 | The recent calls are those in this many of the latest slices, including the current one. From 1 to 10,000. |
+| `min_calls` | 20 | No rate opens the breaker on fewer recent calls than this. |
+| `failure_percent` | 50 | A failure opens it if at least this percentage of the recent calls have then failed. From 1 to 100, or none. |
+| `slow_percent` | none | The same for a slow call. It needs `slow_calls`, for the duration. |
+
+At least one of the four limits, the two counts and the two percentages, has to be on.
+
 ## How it behaves
-- **Closed,** it admits every call, until a result brings the recent failures or slow calls to their
-  limit. The limits are counts, and not rates. A call counts only once it comes back, so give each
-  a timeout of your own: calls that hang forever leave it closed.
+- **Closed,** it admits every call, until a result reaches any one limit that's on. A call counts
+  only once it comes back, so give each a timeout of your own: calls that hang forever leave it
+  closed.
+- **Rates go by slices of time,** and not by `window` or `max_age`. The first slice starts at the
+  first result since the breaker was made or last closed, and the rest follow without gaps. A time
+  on a boundary is in the later slice. A result belongs to the slice in which it's counted, and a
+  trial's to none.
+- **Only a result of its own kind trips a rate,** and nothing is rounded. Time passing doesn't, and
+  nor does a good call that completes the minimum. A slow failure is of both kinds.
+- **A reading** of a closed breaker is for the time that you give. From an opening until it closes,
+  the numbers stay as they were just after the result that opened it, whichever limit that reached.
 - **Open,** it admits nothing for the cool-down.
 - **Half open,** it admits `trials` calls in all, so one that has come back doesn't make room for
-  another. If each succeeds and isn't slow, it closes with an empty window. The first that fails, is
+  another. If each succeeds and isn't slow, it closes with no recent calls. The first that fails, is
   slow or is abandoned reopens it. After an abandoned trial, the cool-down runs from the moment that
   it expired.
 - **An expiry is final once it's found,** by an `ask` or by the result of any trial in that round,
@@ -111,10 +159,11 @@ copy has the same id.
   calls that overlap will look quick. In a replay or a test, make times as
   `MonotonicTime.distant_past() + elapsed`.
 
-A breaker stores only failures and slow calls, or its pending trials. One that has left the window no
-longer counts, but is only dropped when the next of its kind arrives. Each call takes constant time
-(amortized), except that recording a trial looks through those that are pending. So a round isn't
-meant to be quick with more than 1,000 trials out at once.
+For a count that's on, a breaker stores each failure or slow call. One that has left the window no
+longer counts, but is only dropped when the next of its kind arrives. For rates, it stores four
+numbers for each slice that had a result. Each call takes constant time (amortized), except that a
+reading may look through the slices, and recording a trial looks through those that are pending. So
+a round isn't meant to be quick with more than 1,000 trials out at once.
 
 ## What's proved
 These hold for any valid settings, and for times in any order, which are moved forward as described
@@ -131,13 +180,20 @@ above.
   breaker that's only handed its own tickets never calls one `:foreign`.
 - Breakers that are alike but for their ids give the same answer to the same event, each with its
   own ticket, and stay alike.
-- A closed breaker opens exactly when a result brings the recent failures or slow calls to their
-  limit. A good call never opens it, and `failure_limit` failures in a row at one time always do.
+- A closed breaker opens exactly when a result brings the recent failures or slow calls to a count
+  limit that's on, or when a failed or slow call leaves its kind at or above its percentage of at
+  least `min_calls` recent calls. A good call never opens it.
+- `failure_limit` failures in a row at one time always open it. With a failure percentage, so do
+  `min_calls` of them, if no recent call has succeeded. With both counts off, fewer than `min_calls`
+  results never open a new breaker.
+- A reading of a closed breaker counts exactly the results in the latest slices, and a rate decides
+  by the numbers that can be read just after the result. No late or foreign result alters a reading.
+  From an opening, it stays the same until the breaker closes, and is then all zeros.
 - Nobody is locked out for good: an `ask` succeeds if it comes `trial_timeout` plus `cool_down` after
   the latest `ask` or counted result. Refusals and late results can't put that off. And `trials`
   good calls leave it closed, if they come together that long after anything last changed it.
-- However long it runs, it stores fewer failures and slow calls than their limits, and no more than
-  `trials` pending trials.
+- However long it runs, it stores fewer failures and slow calls than their limits, and none for a
+  count that's off. It stores no more than `slices` slices, and `trials` pending trials.
 - `new` and `with_id` accept every valid choice of settings and no other, and a refusal names a
   setting that's wrong.
 - `new` takes its id from a fresh call of std's `random_id`, among at least 2^62 numbers, and a
@@ -153,10 +209,10 @@ The rules about many calls are in proved.stet. This is where the proofs stop:
 - They cover calls that return. Your judge may panic, and the counters of results and periods are
   checked for overflow at run time, and stop at 2^56.
 
-The compiler enforces that `ask`, `record` and `state` use nothing but their arguments, and that a
-program can't reuse, copy, forge or alter a ticket, or copy a breaker. test/misuse.sh checks that it
-rejects each of those five.
+The compiler enforces that `ask`, `record`, `state` and `recent` use nothing but their arguments, and
+that a program can't reuse, copy, forge or alter a ticket, or copy a breaker. test/misuse.sh checks
+that it rejects each of those five.
 
 The defaults, the messages, the grant and sharing through a port are only tested. The tests also
 compare the breaker with a slow model on random events. Nothing checks how long a call takes, though
-test/large.stet runs ten million of them.
+test/large.stet and test/large_rates.stet each run ten million of them.

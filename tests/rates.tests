@@ -150,3 +150,26 @@ test "the same rate notices a dead provider in a quiet hour" {
   make_calls(edit circuit, [500], 40s)
   expect circuit.state(at(40s)) == :open
 }
+
+const from_readme = Settings {
+  window: 1000,
+  failure_limit: 1000,
+  rates: Rates { slice: 1s, slices: 60, min_calls: 5, failure_percent: 50 },
+}
+
+test "the README's settings ride out less than five seconds of a busy hour's outage" {
+  var circuit = new_breaker(from_readme)
+  for number in 0..65s / 5ms {
+    elapsed = number * 5ms
+    make_calls(edit circuit, [if elapsed >= 60s { 500 } else { 200 }], elapsed)
+  }
+
+  expect circuit.state(at(65s)) == :open
+}
+
+test "the README's settings notice a quiet hour's outage within a minute" {
+  var circuit = new_breaker(from_readme)
+  for number in 0..12 { make_calls(edit circuit, [200], number * 10s) }
+  for elapsed in [120s, 130s, 140s] { make_calls(edit circuit, [500], elapsed) }
+  expect circuit.state(at(140s)) == :open
+}
