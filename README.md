@@ -62,9 +62,9 @@ settings = Settings {
   rates: Rates { slice: 1s, slices: 60, min_calls: 5, failure_percent: 50 },
 }
 ```
-At 200 calls a second, that rides out a two-second outage, and the count ends a longer one after
-five seconds. At one call in ten seconds, the rate notices a dead provider within a minute. Keep
-`min_calls` within what your quietest minute has, or the rate can't open it then.
+At 200 calls a second, that rides out a two-second outage, and the count opens it five seconds into a
+longer one. At one call in ten seconds, the rate notices a dead provider within a minute. Keep
+`min_calls` no higher than the calls in your quietest minute, or the rate can't open it then.
 
 **The default count stays on until you change it.** With just `Settings { rates: Rates {} }`, 10
 failures among the last 20 results still open the breaker. To go by rates alone, add

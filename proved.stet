@@ -370,12 +370,14 @@ internal fn needs_its_minimum(edit circuit: Breaker<Verdict>, take events: List<
   claim result
 
   rates = circuit.settings.rates else return false
-  if events.size >= rates.min_calls { return true }
-  for done, event in take events {
+  var results = 0
+  for event in take events {
     invariant circuit.phase is :closed(_)
       and circuit.slices is some(slices)
-      and slices.added() <= done
+      and slices.added() <= results
 
+    if event is :record(_, _, _) { results += 1 }
+    if results >= rates.min_calls { return true }
     _ = apply(edit circuit, event)
   }
 
