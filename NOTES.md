@@ -1,17 +1,16 @@
 # Notes
 
 ## Open questions about the spec
-- "Settings written for today's package work unchanged": does that cover code that reads a limit
-  back? `none` turns a count off, so `failure_limit` and `slow_calls.limit` are now optional. Setting
-  one is as before, but code that uses `settings.failure_limit` as a number needs an `else`.
+None.
 
 ## Rules that must always hold
 1. While the breaker is open, no call gets through, for the whole cool-down.
 2. While it tests recovery, no more trials get through than I allowed, and it closes only once all
-   of them have gone well.
+   of them have gone well. A ticket that's handed back unused was no trial, and its place is free.
 3. A result from before any change of state leaves the breaker untouched, even if it has since
    closed again. A late result may store an expiry that it's the first to find, since time ended
-   that round, and the result's outcome leaves no trace. No result counts twice.
+   that round, and the result's outcome leaves no trace. No result counts twice. The same goes for
+   a ticket that's handed back unused.
 4. The breaker opens when too many recent calls failed or were slow, by any one of the limits that
    are on, and not before. At least one limit is on. A good call never opens it.
 5. Trials that never come back can't lock me out for good.
@@ -24,3 +23,5 @@
 9. The numbers that I read are the ones that it decides by, and no late or foreign result alters
    them. From an opening until it closes, they stay as they were just after the result that opened it.
 10. The memory for rates is bounded by the number of slices, however heavy the traffic.
+11. A ticket handed back unused never counts as a call, good or bad.
+12. A program that never hands one back unused gets the same answers as if there were no way to.
