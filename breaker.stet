@@ -46,6 +46,9 @@ Refusal is Shown {
 // another breaker's ticket.
 pub type Receipt = counted | late | foreign
 
+// Whether a ticket that came back was still good. `late` and `foreign` are as in a `Receipt`.
+type Acceptance = accepted | late | foreign
+
 // Permission for one call. It can't be copied, so no result counts twice.
 pub unique type Ticket<Outcome> { breaker_id: Int, period: Size, issued_at: MonotonicTime }
 
@@ -254,20 +257,13 @@ pub fn Breaker.record(
     before.state(now) == :open
   }
 
-  if ticket.breaker_id != @id { return :foreign }
-  if ticket.period != @period { return :late }
-
-  // An expiry ends the period even if no `ask` has noticed it yet. It has to be stored, or a result
-  // with an earlier time could still count in a round that this one was told is over.
-  time = @time_for(now)
-  if @trial_expired_at(time) is some(expiry) {
-    @reopen_at(expiry)
-    return :late
+  match @accept(ticket, now) {
+    :accepted => {}
+    :late => return :late
+    :foreign => return :foreign
   }
 
-  if not @could_have_issued(ticket) { return :foreign }
-
-  @latest = time
+  time = @latest
   call = Call {
     has_failed: @judge(outcome) is :failure,
     // This goes by the caller's own time, so a wait to hand the ticket back doesn't make it slow.
@@ -300,6 +296,26 @@ fn empty_slices(settings: Settings) -> Slices? {
   proved require settings.problem() is none
 
   Slices.new(try settings.rates)
+}
+
+// Checks a ticket that has come back, and moves the time along if it's still good.
+// Without `inline`, test/large.stet takes about 1.15 times as long.
+inline fn Breaker.accept(edit self, ticket: Ticket<Outcome>, now: MonotonicTime) -> Acceptance {
+  if ticket.breaker_id != @id { return :foreign }
+  if ticket.period != @period { return :late }
+
+  // An expiry ends the period even if no `ask` has noticed it yet. It has to be stored, or a result
+  // with an earlier time could still count in a round that this one was told is over.
+  time = @time_for(now)
+  if @trial_expired_at(time) is some(expiry) {
+    @reopen_at(expiry)
+    return :late
+  }
+
+  if not @could_have_issued(ticket) { return :foreign }
+
+  @latest = time
+  :accepted
 }
 
 // A ticket that has this period's number, but that it didn't issue, is from a breaker that was
