@@ -1,7 +1,8 @@
 // A circuit breaker, which stops a program from calling something that keeps failing.
 //
-// Get a ticket from `ask`, make the call, and hand the ticket to `record` with the outcome. The
-// breaker never reads a clock, so each step takes the time, as from `Clock.monotonic()`.
+// Get a ticket from `ask`, make the call, and hand the ticket to `record` with the outcome. If you
+// never make the call, hand it to `return_unused` instead. The breaker never reads a clock, so each
+// step takes the time, as from `Clock.monotonic()`.
 
 pub module
 
@@ -47,7 +48,7 @@ Refusal is Shown {
 pub type Receipt = counted | late | foreign
 
 // Whether a ticket that came back was still good. `late` and `foreign` are as in a `Receipt`.
-type Acceptance = accepted | late | foreign
+pub type Acceptance = accepted | late | foreign
 
 // Permission for one call. It can't be copied, so no result counts twice.
 pub unique type Ticket<Outcome> { breaker_id: Int, period: Size, issued_at: MonotonicTime }
@@ -290,6 +291,21 @@ pub fn Breaker.record(
   }
 
   :counted
+}
+
+// Hands back a ticket whose call was never made. It counts as no call, and if it was for a trial,
+// the next caller can have its place.
+pub fn Breaker.return_unused(
+  edit self,
+  take ticket: Ticket<Outcome>,
+  now: MonotonicTime,
+) -> ignorable Acceptance {
+  acceptance = @accept(ticket, now)
+  if acceptance == :accepted and edit @phase is :half_open(trials) {
+    trials.withdraw(ticket.issued_at)
+  }
+
+  acceptance
 }
 
 fn empty_slices(settings: Settings) -> Slices? {

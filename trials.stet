@@ -26,15 +26,22 @@ pub fn Trials.expired_at(self, now: MonotonicTime, timeout: Duration) -> Monoton
   if now - oldest >= timeout { oldest + timeout } else { none }
 }
 
-// Trials that were admitted at the same time are interchangeable, so the time identifies one.
 pub fn Trials.pass(edit self, admitted_at: MonotonicTime) {
   require @pending.has(admitted_at)
 
   claim @has_passed(old self, admitted_at)
 
+  @withdraw(admitted_at)
+  @passed += 1
+}
+
+// Frees the place of a trial that's still out. Trials that were admitted at the same time are
+// interchangeable, so the time identifies one.
+pub fn Trials.withdraw(edit self, admitted_at: MonotonicTime) {
+  require @pending.has(admitted_at)
+
   index = @pending.find(admitted_at) else never
   _ = @pending.remove(index)
-  @passed += 1
 }
 
 // The claims are written in terms of these definitions, which are never compiled.
