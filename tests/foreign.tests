@@ -51,6 +51,7 @@ test "a ticket counts only with the breaker that issued it" (seed: u64) {
   alike = small_settings(edit rng)
   var breakers = List.filled_by(3, number => Numbered { number, circuit: new_breaker(alike) })
   var made = breakers.size, out = List<Issued>(), now = 0s
+  returns_unused = each(false, true)
 
   for _ in 0..150 {
     edit chosen = breakers[rng.below(breakers.size)]
@@ -62,8 +63,14 @@ test "a ticket counts only with the breaker that issued it" (seed: u64) {
       8..=15 => if not out.is_empty() {
         Issued { issuer, ticket } = out.remove(rng.below(out.size))
         before = snapshot(chosen.circuit)
-        receipt = chosen.circuit.record(ticket, if rng.below(2) == 0 { 500 } else { 200 }, at(now))
-        expect (receipt == :foreign) == (issuer != chosen.number)
+        is_foreign = if returns_unused and rng.below(3) == 0 {
+          chosen.circuit.return_unused(ticket, at(now)) == :foreign
+        } else {
+          status = if rng.below(2) == 0 { 500 } else { 200 }
+          chosen.circuit.record(ticket, status, at(now)) == :foreign
+        }
+
+        expect is_foreign == (issuer != chosen.number)
         if issuer != chosen.number { expect snapshot(chosen.circuit) == before }
       }
       16 => {
@@ -91,6 +98,16 @@ test "even with the same id, a trial that was never admitted doesn't count" {
   _ = ours.ask(at(10s))
   before = snapshot(ours)
   expect ours.record(theirs.ask(at(11s)), each(200, 500), at(12s)) == :foreign
+  expect snapshot(ours) == before
+}
+
+test "even with the same id, a trial that was never admitted frees no place" {
+  var ours = with_id(1), theirs = with_id(1)
+  make_calls(edit ours, [500])
+  make_calls(edit theirs, [500])
+  _ = ours.ask(at(10s))
+  before = snapshot(ours)
+  expect ours.return_unused(theirs.ask(at(11s)), at(12s)) == :foreign
   expect snapshot(ours) == before
 }
 

@@ -1,13 +1,15 @@
 // Compares the breaker with a slow model, which remembers every call and lets time pass a second at
 // a time. The model shares no code with the breaker.
 
-import breaker { Breaker, Counts, Rates, Receipt, Refusal, Settings, SlowCalls, State, Ticket }
+import breaker {
+  Acceptance, Breaker, Counts, Rates, Receipt, Refusal, Settings, SlowCalls, State, Ticket,
+}
 import random
 import ./helpers { at, counts, new_breaker, small_settings }
 
 data Result { time: Int, has_failed: Bool, is_slow: Bool }
 
-// A call stops being current at the next change of state.
+// A call stops being current at the next change of state, or when its ticket comes back unused.
 data ModelCall { started: Int, is_current: Bool = true, is_back: Bool = false }
 
 data Model {
@@ -62,9 +64,21 @@ fn Model.ask(edit self, now: Int) -> Int fails Refusal {
   @calls.size - 1
 }
 
-fn Model.record(edit self, number: Int, has_failed: Bool, now: Int) -> Receipt {
-  // A result only moves the time along for as long as its call is current.
+// A ticket that comes back only moves the time along for as long as its call is current.
+fn Model.advance_while_current(edit self, number: Int, now: Int) {
   while @calls[number].is_current and @clock < now { @advance_to(@clock + 1) }
+}
+
+fn Model.return_unused(edit self, number: Int, now: Int) -> Acceptance {
+  @advance_while_current(number, now)
+  if not @calls[number].is_current { return :late }
+
+  @calls[number].is_current = false
+  :accepted
+}
+
+fn Model.record(edit self, number: Int, has_failed: Bool, now: Int) -> Receipt {
+  @advance_while_current(number, now)
   if not @calls[number].is_current { return :late }
 
   @calls[number].is_back = true
@@ -119,7 +133,11 @@ fn Model.trips_rate(self, has_failed: Bool, is_slow: Bool) -> Bool {
 }
 
 // Runs random events through both, and returns the changes of state that it saw.
-fn compare_with_model(settings: Settings, take rng: random.Rng) -> Set<(State, State)> {
+fn compare_with_model(
+  settings: Settings,
+  take rng: random.Rng,
+  returns_unused: Bool = false,
+) -> Set<(State, State)> {
   var circuit = new_breaker(settings), model = Model { settings }
   var tickets = List<Ticket<Int>>(), numbers = List<Int>(), now = 0
   var state = State.closed, changes = Set<(State, State)>()
@@ -129,10 +147,15 @@ fn compare_with_model(settings: Settings, take rng: random.Rng) -> Set<(State, S
       0..=3 => ask_both(edit circuit, edit model, now, edit tickets, edit numbers)
       4..=7 => if not tickets.is_empty() {
         index = rng.below(tickets.size)
-        has_failed = rng.below(3) == 0
-        receipt =
-          circuit.record(tickets.remove(index), if has_failed { 500 } else { 200 }, at(now * 1s))
-        expect receipt == model.record(numbers.remove(index), has_failed, now)
+        ticket = tickets.remove(index)
+        number = numbers.remove(index)
+        if returns_unused and rng.below(3) == 0 {
+          expect circuit.return_unused(ticket, at(now * 1s)) == model.return_unused(number, now)
+        } else {
+          has_failed = rng.below(3) == 0
+          receipt = circuit.record(ticket, if has_failed { 500 } else { 200 }, at(now * 1s))
+          expect receipt == model.record(number, has_failed, now)
+        }
       }
       // Time mostly goes forward.
       else => now = max(now + rng.below(5) - 1, 0)
@@ -170,14 +193,18 @@ fn ask_both(
   tickets.push(circuit.ask(at(now * 1s)))
 }
 
-fn compare_with_any_settings(seed: u64) -> Set<(State, State)> {
+fn compare_with_any_settings(seed: u64, returns_unused: Bool) -> Set<(State, State)> {
   var rng = random.new(seed)
   settings = small_settings(edit rng)
-  compare_with_model(settings, rng)
+  compare_with_model(settings, rng, returns_unused)
 }
 
 test "it makes the same decisions as the model, and reads the same" (seed: u64) {
-  _ = compare_with_any_settings(seed)
+  _ = compare_with_any_settings(seed, returns_unused: false)
+}
+
+test "it matches the model when some tickets come back unused" (seed: u64) {
+  _ = compare_with_any_settings(seed, returns_unused: true)
 }
 
 test "the comparison opens and closes a breaker by each rate alone" {
@@ -200,8 +227,12 @@ test "the comparison opens and closes a breaker by each rate alone" {
 }
 
 test "the comparison reaches every change of state" {
+  returns_unused = each(false, true)
   var changes = Set<(State, State)>()
-  for seed in 0..200 { changes.add_all(compare_with_any_settings(u64(seed))) }
+  for seed in 0..200 {
+    changes.add_all(compare_with_any_settings(u64(seed), returns_unused))
+  }
+
   expect changes.has((:closed, :open)) and changes.has((:open, :half_open))
   expect changes.has((:half_open, :open)) and changes.has((:half_open, :closed))
 }
