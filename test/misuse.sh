@@ -35,10 +35,14 @@ rejects() {
 }
 
 hand_back='circuit.record(ticket, :failure, now)'
+unused='circuit.return_unused(ticket, now)'
 
-check "$hand_back" || { printf '%s\n' "a proper use was rejected:" "$report"; exit 1; }
+for use in "$hand_back" "$unused"; do
+  check "$use" || { printf '%s\n' "a proper use was rejected:" "$report"; exit 1; }
+  rejects use-after-move "$use" "$hand_back"
+  rejects use-after-move "$use" "$unused"
+done
 
-rejects use-after-move "$hand_back" "$hand_back"
 rejects unmet-trait 'circuit.record(copy ticket, :failure, now)' "$hand_back"
 rejects private-field 'ticket = breaker.Ticket { breaker_id: 0, period: 0, issued_at: now }' "$hand_back"
 

@@ -1,9 +1,9 @@
-import breaker { Breaker, Rates, Receipt, Settings }
+import breaker { Breaker, Rates, Receipt, Settings, Ticket }
 import cores
 import tasks
 import ./helpers { at, counts, make_calls, new_breaker }
 
-locked port Circuit = Breaker<Int> { ask, record, state, recent }
+locked port Circuit = Breaker<Int> { ask, record, return_unused, state, recent }
 
 const settings = Settings { failure_limit: 2, cool_down: 10s, trials: 3 }
 
@@ -61,6 +61,41 @@ test "cores that rush in after the cool-down get just the allowed trials" {
     }))
 
     expect admitted.count(each => each) == 3
+  }
+}
+
+fn wait_for_ticket(now: MonotonicTime) -> Ticket<Int> {
+  for _ in 0..100 {
+    ticket = Circuit.ask(now) catch :trials_taken {
+      _ = tasks.sleep(1s)
+      continue
+    }
+
+    return ticket
+  }
+
+  panic("no place came free")
+}
+
+test "cores pass unused places on, and it closes only on the calls that were made" {
+  var circuit = new_breaker(settings)
+  make_calls(edit circuit, [500, 500])
+  with Circuit = take circuit {
+    makes_call = [false, false, false, false, true, false, true, true]
+    _ = simulate(only: [], () => cores.map(makes_call, is_used => {
+      ticket = wait_for_ticket(at(10s))
+      _ = tasks.sleep(1s)
+      if is_used {
+        expect Circuit.state(at(11s)) == :half_open
+        expect Circuit.record(ticket, 200, at(11s)) == :counted
+      } else {
+        expect Circuit.return_unused(ticket, at(11s)) == :accepted
+      }
+
+      is_used
+    }))
+
+    expect Circuit.state(at(11s)) == :closed
   }
 }
 
