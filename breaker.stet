@@ -300,6 +300,29 @@ pub fn Breaker.return_unused(
   take ticket: Ticket<Outcome>,
   now: MonotonicTime,
 ) -> ignorable Acceptance {
+  spec before = old self
+  spec time_back = max(now, before.latest)
+
+  claim (result == :late)
+    == (ticket.breaker_id == @id
+      and (ticket.period != before.period or before.has_expired_trial(time_back)))
+  claim if ticket.breaker_id != @id { result == :foreign }
+  claim if result == :foreign and ticket.breaker_id == @id {
+    before.phase is :open(_)
+      or (before.phase is :half_open(trials) and not trials.pending.has(ticket.issued_at))
+  }
+
+  claim if result == :accepted {
+    @latest == time_back and @has_only_freed(before, ticket.issued_at)
+  } else if result == :late and ticket.period == before.period {
+    @has_only_expired(before)
+  } else {
+    identical(self, before)
+  }
+
+  // A call that nobody made neither opens nor closes it, and the rates never see it.
+  claim @state(now) == before.state(now) and identical(@slices, before.slices)
+
   acceptance = @accept(ticket, now)
   if acceptance == :accepted and edit @phase is :half_open(trials) {
     trials.withdraw(ticket.issued_at)
@@ -443,6 +466,16 @@ spec fn Breaker.has_updated_slices(self, before: Breaker<Outcome>, call: Call) -
     } else {
       identical(slices, earlier)
     }
+  }
+}
+
+// Whether this is `before` but for its latest time, and for the freed place if the ticket was a
+// trial's.
+spec fn Breaker.has_only_freed(self, before: Breaker<Outcome>, issued_at: MonotonicTime) -> Bool {
+  @period == before.period and identical(@slices, before.slices) and match before.phase {
+    :closed(_) => identical(@phase, before.phase)
+    :open(_) => false
+    :half_open(earlier) => @phase is :half_open(trials) and trials.has_withdrawn(earlier, issued_at)
   }
 }
 

@@ -40,6 +40,8 @@ pub fn Trials.pass(edit self, admitted_at: MonotonicTime) {
 pub fn Trials.withdraw(edit self, admitted_at: MonotonicTime) {
   require @pending.has(admitted_at)
 
+  claim @has_withdrawn(old self, admitted_at)
+
   index = @pending.find(admitted_at) else never
   _ = @pending.remove(index)
 }
@@ -48,7 +50,16 @@ pub fn Trials.withdraw(edit self, admitted_at: MonotonicTime) {
 
 // Whether this is `before`, once the trial that was admitted at that time has passed.
 pub spec fn Trials.has_passed(self, before: Trials, admitted_at: MonotonicTime) -> Bool {
-  @passed == before.passed + 1 and any i in 0..before.pending.size {
+  @passed == before.passed + 1 and @has_one_less_pending(before, admitted_at)
+}
+
+// The same, once its ticket has come back unused.
+pub spec fn Trials.has_withdrawn(self, before: Trials, admitted_at: MonotonicTime) -> Bool {
+  @passed == before.passed and @has_one_less_pending(before, admitted_at)
+}
+
+spec fn Trials.has_one_less_pending(self, before: Trials, admitted_at: MonotonicTime) -> Bool {
+  any i in 0..before.pending.size {
     before.pending[i] == admitted_at and @pending == before.pending[..i] + before.pending[i + 1..]
   }
 }
