@@ -3,7 +3,10 @@
 part of breaker
 
 // A ticket here can be any ticket at all, even another breaker's, and times can be in any order.
-type Event = ask(MonotonicTime) | record(Ticket<Verdict>, Verdict, MonotonicTime)
+type Event =
+  | ask(MonotonicTime)
+  | record(Ticket<Verdict>, Verdict, MonotonicTime)
+  | return_unused(Ticket<Verdict>, MonotonicTime)
 
 // Returns the ticket that the event was given, if any.
 fn apply(edit circuit: Breaker<Verdict>, take event: Event) -> Ticket<Verdict>? {
@@ -13,6 +16,25 @@ fn apply(edit circuit: Breaker<Verdict>, take event: Event) -> Ticket<Verdict>? 
       circuit.record(ticket, verdict, now)
       none
     }
+    :return_unused(ticket, now) => {
+      circuit.return_unused(ticket, now)
+      none
+    }
+  }
+}
+
+// Hands a ticket back in either way. With no verdict, it's unused.
+fn hand_back(
+  edit circuit: Breaker<Verdict>,
+  take ticket: Ticket<Verdict>,
+  verdict: Verdict?,
+  now: MonotonicTime,
+) -> Acceptance {
+  outcome = verdict else return circuit.return_unused(ticket, now)
+  match circuit.record(ticket, outcome, now) {
+    :counted => :accepted
+    :late => :late
+    :foreign => :foreign
   }
 }
 
@@ -42,7 +64,7 @@ internal fn admits_nothing_after_expiry(
   timeout = circuit.settings.trial_timeout
   is_after_expiry = match first {
     :ask(now) => now - oldest >= timeout
-    :record(ticket, _, now) => ticket.breaker_id == circuit.id
+    :record(ticket, _, now) | :return_unused(ticket, now) => ticket.breaker_id == circuit.id
       and ticket.period == circuit.period
       and now - oldest >= timeout
   }
@@ -54,7 +76,7 @@ internal fn admits_nothing_after_expiry(
   stays_open(edit circuit, opened_at, events)
 }
 
-// Only the time of an `ask` can end the cool-down, and never that of a result.
+// Only the time of an `ask` can end the cool-down, and never that of a ticket that comes back.
 fn stays_open(
   edit circuit: Breaker<Verdict>,
   opened_at: MonotonicTime,
@@ -81,7 +103,8 @@ fn is_ask_after_cool_down(event: Event, opened_at: MonotonicTime, settings: Sett
   event is :ask(now) and now - opened_at >= settings.cool_down
 }
 
-// Returns how many trials were admitted in a period that hasn't begun yet.
+// Returns how many trials were admitted in a period that hasn't begun yet, less those whose tickets
+// it took back unused.
 internal fn count_trials(
   edit circuit: Breaker<Verdict>,
   period: Int,
@@ -98,8 +121,16 @@ internal fn count_trials(
       count == trials.admitted()
     }
 
-    ticket = apply(edit circuit, event) else continue
-    if ticket.period == period and circuit.state(circuit.latest) == :half_open { count += 1 }
+    is_in_round = circuit.period == period and circuit.phase is :half_open(_)
+    match take event {
+      :return_unused(ticket, now) => {
+        if circuit.return_unused(ticket, now) == :accepted and is_in_round { count -= 1 }
+      }
+      other => {
+        ticket = apply(edit circuit, other) else continue
+        if ticket.period == period and circuit.state(circuit.latest) == :half_open { count += 1 }
+      }
+    }
   }
 
   count
@@ -112,7 +143,7 @@ internal fn ignores_late_result(
   edit circuit: Breaker<Verdict>,
   asked_at: MonotonicTime,
   take events: List<Event>,
-  verdict: Verdict,
+  verdict: Verdict?,
   back_at: MonotonicTime,
 ) -> ProofOnly<Bool> {
   claim result
@@ -132,7 +163,7 @@ internal fn ignores_late_result(
 
   is_changed_by_then = circuit.state(back_at) != first_state
   spec before = circuit
-  receipt = circuit.record(ticket, verdict, back_at)
+  receipt = hand_back(edit circuit, ticket, verdict, back_at)
   proof_only(
     if has_changed {
       receipt == :late and identical(circuit, before)
@@ -148,7 +179,7 @@ internal fn stays_late(
   edit circuit: Breaker<Verdict>,
   take first: Ticket<Verdict>,
   take second: Ticket<Verdict>,
-  verdicts: (Verdict, Verdict),
+  verdicts: (Verdict?, Verdict?),
   times: (MonotonicTime, MonotonicTime),
   take events: List<Event>,
 ) -> Bool {
@@ -156,18 +187,18 @@ internal fn stays_late(
 
   claim result
 
-  if circuit.record(first, verdicts.0, times.0) != :late { return true }
+  if hand_back(edit circuit, first, verdicts.0, times.0) != :late { return true }
   for event in take events {
     invariant circuit.id == second.breaker_id and circuit.period > second.period
 
     _ = apply(edit circuit, event)
   }
 
-  circuit.record(second, verdicts.1, times.1) == :late
+  hand_back(edit circuit, second, verdicts.1, times.1) == :late
 }
 
-// Refused asks and ignored results can't keep anyone out, however many there are. An `ask` is
-// admitted if it comes a trial's timeout and a cool-down after the last event that had an effect.
+// Refused asks, ignored results and unused tickets can't keep anyone out, however many there are.
+// An `ask` is admitted if it comes a trial's timeout and a cool-down after the last other event.
 internal fn is_never_locked_out(
   edit circuit: Breaker<Verdict>,
   take events: List<Event>,
@@ -187,6 +218,7 @@ internal fn is_never_locked_out(
       :record(ticket, verdict, back_at) => {
         if circuit.record(ticket, verdict, back_at) == :counted { return true }
       }
+      :return_unused(ticket, back_at) => circuit.return_unused(ticket, back_at)
     }
   }
 
@@ -236,7 +268,7 @@ spec fn Breaker.admits_from(self, time: MonotonicTime) -> Bool {
 }
 
 // What an honest caller can do. A `hand_back` holds the position of a ticket that's still out.
-type Step = ask(MonotonicTime) | hand_back(Size, Verdict, MonotonicTime)
+type Step = ask(MonotonicTime) | hand_back(Size, Verdict?, MonotonicTime)
 
 // A breaker never takes its own ticket for another's, so each result is either counted or late.
 // That holds even for trials that were admitted at the same time, whose tickets are alike.
@@ -264,7 +296,9 @@ internal fn knows_its_own_tickets(edit circuit: Breaker<Verdict>, steps: [Step])
       :ask(now) => out.push(circuit.ask(now) catch _ { continue })
       :hand_back(index, verdict, now) => {
         if index >= out.size { continue }
-        if circuit.record(out.remove(index), verdict, now) == :foreign { return false }
+        returned = out.remove(index)
+        prove if returned.period == circuit.period { circuit.could_have_issued(returned) }
+        if hand_back(edit circuit, returned, verdict, now) == :foreign { return false }
       }
     }
   }
@@ -432,21 +466,21 @@ internal fn asks_alike(
   ticket.period == other.period and ticket.issued_at == other.issued_at
 }
 
-// The same goes for a result, if each is handed its own ticket.
+// The same goes for a result or an unused ticket, if each is handed its own.
 internal fn records_alike(
   edit first: Breaker<Verdict>,
   edit second: Breaker<Verdict>,
   period: Size,
   issued_at: MonotonicTime,
-  verdict: Verdict,
+  verdict: Verdict?,
   now: MonotonicTime,
 ) -> Bool {
   proved require first.is_like(second)
 
   claim result and first.is_like(second)
 
-  first.record(Ticket { breaker_id: first.id, period, issued_at }, verdict, now)
-    == second.record(Ticket { breaker_id: second.id, period, issued_at }, verdict, now)
+  hand_back(edit first, Ticket { breaker_id: first.id, period, issued_at }, verdict, now)
+    == hand_back(edit second, Ticket { breaker_id: second.id, period, issued_at }, verdict, now)
 }
 
 spec fn Breaker.is_like(self, other: Breaker<Outcome>) -> Bool {
