@@ -445,6 +445,66 @@ internal fn rate_opens_in_an_outage(edit circuit: Breaker<Verdict>, now: Monoton
   false
 }
 
+// Calls that nobody made can't close a breaker. Once it has opened, that takes `trials` good
+// results, however many tickets come back unused.
+internal fn closes_only_on_results(
+  edit circuit: Breaker<Verdict>,
+  take events: List<Event>,
+) -> Bool {
+  claim result
+
+  if circuit.phase is not :open(_) { return true }
+  var good_results = 0
+  for event in take events {
+    invariant good_results >= 0 and circuit.phase is not :closed(_)
+    invariant if circuit.phase is :half_open(trials) { trials.passed <= good_results }
+
+    if event is :record(_, verdict, _) and circuit.judge(verdict) == :success { good_results += 1 }
+    _ = apply(edit circuit, event)
+    if circuit.state(circuit.latest) == :closed { return good_results >= circuit.settings.trials }
+  }
+
+  true
+}
+
+// Nor can they open one, or make it forget a failure. Until a result comes, a closed breaker keeps
+// the same window and slices.
+internal fn remembers_only_results(
+  edit circuit: Breaker<Verdict>,
+  take events: List<Event>,
+) -> ProofOnly<Bool> {
+  require circuit.state(circuit.latest) == :closed
+
+  claim result
+
+  spec before = circuit
+  for event in take events {
+    invariant identical(circuit, Breaker { ..before, latest: circuit.latest })
+
+    if event is :record(_, _, _) { break }
+    _ = apply(edit circuit, event)
+  }
+
+  proof_only(identical(circuit, Breaker { ..before, latest: circuit.latest }))
+}
+
+// An unused ticket holds nobody up. The next caller is admitted at once, and if no other trial is
+// out, only that caller's own timeout can end the round.
+internal fn passes_its_place_on(
+  edit circuit: Breaker<Verdict>,
+  take unused: Ticket<Verdict>,
+  now: MonotonicTime,
+  later: MonotonicTime,
+) -> Bool {
+  claim result
+
+  is_only_trial = circuit.phase is :half_open(trials) and trials.pending.size == 1
+  if circuit.return_unused(unused, now) != :accepted { return true }
+  next = circuit.ask(now) catch _ { return false }
+  if not is_only_trial or later - next.issued_at >= circuit.settings.trial_timeout { return true }
+  circuit.state(later) == :half_open
+}
+
 // An id only says whose ticket it is. Two breakers that are alike but for their ids have the same
 // state, give the same answer to an `ask`, and are then still alike.
 internal fn asks_alike(
