@@ -48,8 +48,29 @@ is held during your own call. Your judge does run under the lock, so a panic in 
 program, even from an isolated task.
 
 ```stet
-locked port Payments = Breaker<Reply> { ask, record, state, recent }
+locked port Payments = Breaker<Reply> { ask, record, return_unused, state, recent }
 ```
+
+## Handing a ticket back unused
+If you get a ticket and then don't make the call, say because the customer hung up or your cache had
+the answer, hand it to `return_unused`. It counts as no call at all, and if it was for a trial, the
+next caller can have its place at once. Dropping a trial's ticket instead abandons the trial, which
+with the default settings can mean 90 seconds of refusals.
+
+```stet
+ticket = payments.ask(Clock.monotonic())
+if has_hung_up() {
+  payments.return_unused(ticket, Clock.monotonic())
+  return
+}
+
+reply = charge()
+payments.record(ticket, reply, Clock.monotonic())
+```
+
+**It's your job to do this only if the call was never made,** since the breaker can't tell. If you
+began a call, `record` it, even if it timed out or you gave up on it. Otherwise its failure is hidden,
+and a round can send any number of calls to a provider that's still down.
 
 ## Opening on a rate
 If no count suits both your busy and your quiet hours, import `Rates` too. These settings open the
@@ -103,6 +124,7 @@ copy has the same id.
 | `Breaker<Outcome>.with_id(id, judge, settings)` | Does the same, with an Int of your own as the id. |
 | `ask(now)` | Returns a ticket. Or it fails with `:open(left)`, which holds the rest of the cool-down, or `:trials_taken`. |
 | `record(ticket, outcome, now)` | Uses the ticket up. Returns `:counted`, or else `:late` or `:foreign`, and then the result is ignored. |
+| `return_unused(ticket, now)` | Uses up a ticket whose call was never made. Returns an `Acceptance`: `:accepted`, or else `:late` or `:foreign` just as `record` would, and then no place is freed. |
 | `state(now)` | Returns `:closed`, `:open` or `:half_open`, as `ask` would find it at that time. It changes nothing. |
 | `recent(now)` | Returns `Counts { calls, failures, slow_calls }` for the rates' recent calls, or none if there are no rates. It changes nothing. |
 
@@ -140,20 +162,26 @@ At least one of the four limits, the two counts and the two percentages, has to 
 - **A reading** of a closed breaker is for the time that you give. From an opening until it closes,
   the numbers stay as they were just after the result that opened it, whichever limit that reached.
 - **Open,** it admits nothing for the cool-down.
-- **Half open,** it admits `trials` calls in all, so one that has come back doesn't make room for
+- **Half open,** it admits `trials` calls in all, so one that has a result doesn't make room for
   another. If each succeeds and isn't slow, it closes with no recent calls. The first that fails, is
   slow or is abandoned reopens it. After an abandoned trial, the cool-down runs from the moment that
   it expired.
-- **An expiry is final once it's found,** by an `ask` or by the result of any trial in that round,
-  which is then `:late`. Time ended that round, so the result's outcome leaves no trace. `state` only
-  looks ahead: until the expiry is found, a trial's result that's dated before it still counts, even
-  if `state` has said `:open` for a later time.
+- **An unused ticket** isn't a success, a failure or a slow call, and your judge isn't asked. It takes
+  no room in the window, isn't in a reading and doesn't start the first slice. A trial's place can be
+  passed on any number of times, each with a full `trial_timeout`, and the trials that have passed
+  stay counted. With no trial out, the breaker waits half open for as long as nobody asks.
+- **An expiry is final once it's found,** by an `ask` or by the result or unused ticket of any trial
+  in that round, which is then `:late`. Time ended that round, so the result's outcome leaves no
+  trace, and the unused ticket frees no place. `state` only looks ahead: until the expiry is found, a
+  trial's result that's dated before it still counts, even if `state` has said `:open` for a later
+  time.
 - **A ticket counts only until the next change of state.** After that, its result is `:late`, even if
   the breaker has closed again. A ticket can't be copied, but you may drop one. That counts for
   nothing while the breaker is closed, and abandons a trial while it's half open.
-- **Time never goes backward.** A time before the latest `ask`, counted result or final expiry is
-  treated as that latest time. So take all times from one clock: a single time that's far ahead isn't
-  undone, and stops the breaker's time, and any cool-down, until the others catch up.
+- **Time never goes backward.** A time before the latest `ask`, counted result, accepted unused
+  ticket or final expiry is treated as that latest time. So take all times from one clock: a single
+  time that's far ahead isn't undone, and stops the breaker's time, and any cool-down, until the
+  others catch up.
 - **A call is timed** from its `ask`, moved forward by that rule, to the time that you give `record`,
   as it stands. So replay a log's asks and results in order of time, and not call by call, or slow
   calls that overlap will look quick. In a replay or a test, make times as
@@ -162,20 +190,26 @@ At least one of the four limits, the two counts and the two percentages, has to 
 For a count that's on, a breaker stores each failure or slow call. One that has left the window no
 longer counts, but is only dropped when the next of its kind arrives. For rates, it stores four
 numbers for each slice that had a result. Each call takes constant time (amortized), except that a
-reading may look through the slices, and recording a trial looks through those that are pending. So
-a round isn't meant to be quick with more than 1,000 trials out at once.
+reading may look through the slices, and handing back a trial's ticket looks through the trials that
+are out. So a round isn't meant to be quick with more than 1,000 trials out at once.
 
 ## What's proved
 These hold for any valid settings, and for times in any order, which are moved forward as described
 above.
 - Once it opens, it admits nothing until an `ask` is dated a whole cool-down later. That includes an
-  opening by a trial's expiry, from the first `ask` or result of that round that's dated at or after
-  the expiry. A refusal holds exactly the time that's left. While closed, it admits everything.
-- A round admits no more than `trials` calls, and refuses none before that. It closes only when they
-  have all passed, and reopens on the first that fails, is slow or expires.
+  opening by a trial's expiry, from the first `ask`, or result or unused ticket of that round,
+  that's dated at or after the expiry. A refusal holds exactly the time that's left. While closed, it
+  admits everything.
+- Leaving out the tickets that it took back unused, a round admits no more than `trials` calls, and
+  refuses none before that. It closes only when they have all passed, and reopens on the first that
+  fails, is slow or expires.
+- An unused ticket never counts as a call. One that's accepted only moves the time along and frees
+  any place that it held, so the next `ask` at that time succeeds. However many come back, a closed
+  breaker keeps the same window and slices, and one that has opened takes `trials` good results to
+  close.
 - If the state changed while a call was out, its result is late and leaves the breaker exactly as it
   was, except that an expiry that it's the first to find becomes final. Once a ticket has been late,
-  so is every other from that period or an earlier one.
+  so is every other from that period or an earlier one. The same goes for unused tickets.
 - A ticket holds its issuer's id, and one with another id is `:foreign` and changes nothing. A
   breaker that's only handed its own tickets never calls one `:foreign`.
 - Breakers that are alike but for their ids give the same answer to the same event, each with its
@@ -190,8 +224,9 @@ above.
   by the numbers that can be read just after the result. No late or foreign result alters a reading.
   From an opening, it stays the same until the breaker closes, and is then all zeros.
 - Nobody is locked out for good: an `ask` succeeds if it comes `trial_timeout` plus `cool_down` after
-  the latest `ask` or counted result. Refusals and late results can't put that off. And `trials`
-  good calls leave it closed, if they come together that long after anything last changed it.
+  the latest `ask` or counted result. Refusals, late results and unused tickets can't put that off.
+  And `trials` good calls leave it closed, if they come together that long after anything last
+  changed it.
 - However long it runs, it stores fewer failures and slow calls than their limits, and none for a
   count that's off. It stores no more than `slices` slices, and `trials` pending trials.
 - `new` and `with_id` accept every valid choice of settings and no other, and a refusal names a
@@ -209,10 +244,11 @@ The rules about many calls are in proved.stet. This is where the proofs stop:
 - They cover calls that return. Your judge may panic, and the counters of results and periods are
   checked for overflow at run time, and stop at 2^56.
 
-The compiler enforces that `ask`, `record`, `state` and `recent` use nothing but their arguments, and
-that a program can't reuse, copy, forge or alter a ticket, or copy a breaker. test/misuse.sh checks
-that it rejects each of those five.
+The compiler enforces that `ask`, `record`, `return_unused`, `state` and `recent` use nothing but
+their arguments, and that a program can't reuse, copy, forge or alter a ticket, or copy a breaker.
+test/misuse.sh checks that it rejects each of those five.
 
-The defaults, the messages, the grant and sharing through a port are only tested. The tests also
-compare the breaker with a slow model on random events. Nothing checks how long a call takes, though
-test/large.stet and test/large_rates.stet each run ten million of them.
+The defaults, the messages, the grant and sharing through a port are only tested, and so is that
+your judge isn't asked about an unused ticket. The tests also compare the breaker with a slow model
+on random events, with and without unused tickets. Nothing checks how long a call takes, though
+test/large.stet, test/large_rates.stet and test/large_unused.stet each run ten million of them.

@@ -147,6 +147,21 @@ test "another breaker's unused ticket frees no place" {
   expect snapshot(ours) == before
 }
 
+test "by default, a dropped trial costs 90 seconds of refusals, and an unused one none" {
+  var circuit = new_breaker(Settings {})
+  make_calls(edit circuit, List.filled(10, 500))
+  ticket = circuit.ask(at(30s))
+  make_calls(edit circuit, [200, 200], 30s)
+  if each(true, false) {
+    circuit.return_unused(ticket, at(30s))
+    make_calls(edit circuit, [200], 30s)
+    expect circuit.state(at(30s)) == :closed
+  } else {
+    expect circuit.ask(at(30s)) fails :trials_taken
+    expect circuit.ask(at(120s - 1us)) fails :open(1us)
+  }
+}
+
 fn never_asked(_status: Int) -> Verdict { panic("the judge was asked") }
 
 test "the judge isn't asked about an unused ticket" {
