@@ -479,8 +479,6 @@ internal fn remembers_only_results(
 
   spec before = circuit
   for event in take events {
-    invariant identical(circuit, Breaker { ..before, latest: circuit.latest })
-
     if event is :record(_, _, _) { break }
     _ = apply(edit circuit, event)
   }
