@@ -194,59 +194,71 @@ reading may look through the slices, and handing back a trial's ticket looks thr
 are out. So a round isn't meant to be quick with more than 1,000 trials out at once.
 
 ## What's proved
-These hold for any valid settings, and for times in any order, which are moved forward as described
-above.
-- Once it opens, it admits nothing until an `ask` is dated a whole cool-down later. That includes an
-  opening by a trial's expiry, from the first `ask`, or result or unused ticket of that round,
-  that's dated at or after the expiry. A refusal holds exactly the time that's left. While closed, it
-  admits everything.
-- Leaving out the tickets that it took back unused, a round admits no more than `trials` calls, and
-  refuses none before that. It closes only when they have all passed, and reopens on the first that
-  fails, is slow or expires.
-- An unused ticket never counts as a call. One that's accepted only moves the time along and frees
-  any place that it held, so the next `ask` at that time succeeds. However many come back, a closed
-  breaker keeps the same window and slices, and one that has opened takes `trials` good results to
-  close.
-- If the state changed while a call was out, its result is late and leaves the breaker exactly as it
-  was, except that an expiry that it's the first to find becomes final. Once a ticket has been late,
-  so is every other from that period or an earlier one. The same goes for unused tickets.
-- A ticket holds its issuer's id, and one with another id is `:foreign` and changes nothing. A
-  breaker that's only handed its own tickets never calls one `:foreign`.
-- Breakers that are alike but for their ids give the same answer to the same event, each with its
-  own ticket, and stay alike.
-- A closed breaker opens exactly when a result brings the recent failures or slow calls to a count
-  limit that's on, or when a failed or slow call leaves its kind at or above its percentage of at
-  least `min_calls` recent calls. A good call never opens it.
-- `failure_limit` failures in a row at one time always open it. With a failure percentage, so do
-  `min_calls` of them, if no recent call has succeeded. With both counts off, fewer than `min_calls`
-  results never open a new breaker.
-- A reading of a closed breaker counts exactly the results in the latest slices, and a rate decides
-  by the numbers that can be read just after the result. No late or foreign result alters a reading.
-  From an opening, it stays the same until the breaker closes, and is then all zeros.
-- Nobody is locked out for good: an `ask` succeeds if it comes `trial_timeout` plus `cool_down` after
-  the latest `ask` or counted result. Refusals, late results and unused tickets can't put that off.
-  And `trials` good calls leave it closed, if they come together that long after anything last
-  changed it.
-- However long it runs, it stores fewer failures and slow calls than their limits, and none for a
-  count that's off. It stores no more than `slices` slices, and `trials` pending trials.
-- `new` and `with_id` accept every valid choice of settings and no other, and a refusal names a
+These rules hold for any valid settings, and for times in any order. A time that goes backward is
+moved forward, as described above. The rules about many calls are in proved.stet.
+
+**While it's closed**
+- It admits every call.
+- It opens exactly when a result reaches a limit that's on. For a count, that's enough recent failures
+  or slow calls. For a rate, a failed or slow call has to leave its kind at or above the percentage,
+  with at least `min_calls` recent calls. A good call never opens it.
+- `failure_limit` failures in a row, all at the same time, always open it. With a failure percentage,
+  so do `min_calls` of them, if no recent call has succeeded.
+- With both counts off, fewer than `min_calls` results never open a new breaker.
+
+**Once it has opened**
+- It admits nothing until an `ask` is dated a whole cool-down after the opening. Until then, each
+  refusal holds exactly the time that's left.
+- A round admits up to `trials` calls, and refuses none until it has that many. Tickets that it took
+  back unused aren't among them.
+- It closes only when all of the round's trials have passed. The first that fails, is slow or expires
+  reopens it.
+- Nobody is locked out for good. An `ask` succeeds if it comes `trial_timeout` plus `cool_down` after
+  the last ticket was issued or result was counted. Refusals, late results and handing tickets back
+  unused can't put that off.
+- It can always recover. If it's left alone for that long, `trials` good calls in a row, all at the
+  same time, close it.
+
+**Tickets**
+- If the state changed while a ticket was out, it's `:late`, whether it has a result or is unused. It
+  changes nothing, except that if it's the first to find that its round has expired, that's final.
+- Once one ticket has been late, so is every other that was issued before the same change of state.
+- A ticket from a breaker with another id is `:foreign`, and changes nothing. A breaker that's only
+  handed its own tickets never calls one `:foreign`.
+- An unused ticket never counts as a call, good or bad. One that's accepted only moves the time
+  along and frees any place that it held, and the next `ask` at that time succeeds.
+
+**Readings**
+- While it's closed, a reading counts exactly the results in the latest slices. A rate decides by the
+  numbers that you could read just after the result.
+- No late or foreign result alters a reading.
+- From an opening, the reading stays the same until the breaker closes, and is then all zeros.
+
+**Settings, ids and memory**
+- `new` and `with_id` accept every valid choice of settings and no other. When they fail, they name a
   setting that's wrong.
-- `new` takes its id from a fresh call of std's `random_id`, among at least 2^62 numbers, and a
-  breaker's id never changes.
+- `new` draws its id afresh from std's `random_id`, among at least 2^62 numbers. An id never changes.
+- Two breakers that differ only in their ids give the same answers to the same events, if each is
+  handed its own tickets.
+- However long it runs, it stores fewer failures and slow calls than their limits, and none for a
+  count that's off. It stores at most `slices` slices, and `trials` trials that are out.
 
-The rules about many calls are in proved.stet. This is where the proofs stop:
-- They don't keep apart two breakers with the same id. That drawn ids differ rests on `random_id`
+### Where the proofs stop
+- **They aren't checked for your own outcome type and judge.** Each rule is proved for one or two
+  sample types, such as the demo's. The same code runs for yours, and only passes an outcome to your
+  judge.
+- **An expiry binds only once it's found,** by an `ask` or by a ticket of that round that comes back.
+  `state` doesn't find it. So after `state` has said `:open`, an `ask` or a result with an earlier time
+  can still find the round going on.
+- **They don't keep apart two breakers with the same id.** That drawn ids differ rests on `random_id`
   and the system's random numbers, and is only tested.
-- `state` alone promises nothing about an expiry. After it has said `:open`, an `ask` or a result with
-  an earlier time can still find the round going on.
-- They're checked for the demo's outcome type and judge, and for a breaker whose outcomes are the
-  verdicts themselves. The rules about many calls use only the second.
-- They cover calls that return. Your judge may panic, and the counters of results and periods are
-  checked for overflow at run time, and stop at 2^56.
+- **They cover calls that return.** Your judge may panic, and so would the breaker if its count of
+  results or of changes of state passed 2^56.
 
+### What's checked in other ways
 The compiler enforces that `ask`, `record`, `return_unused`, `state` and `recent` use nothing but
-their arguments, and that a program can't reuse, copy, forge or alter a ticket, or copy a breaker.
-test/misuse.sh checks that it rejects each of those five.
+their arguments. It also rejects a program that reuses, copies, forges or alters a ticket, or copies a
+breaker, and test/misuse.sh tries each of those misuses.
 
 The defaults, the messages, the grant and sharing through a port are only tested, and so is that
 your judge isn't asked about an unused ticket. The tests also compare the breaker with a slow model
