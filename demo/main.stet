@@ -12,9 +12,13 @@ fn judge(reply: Reply) -> Verdict {
   }
 }
 
-// Stands in for the provider, which is down from second 4 to second 15.
-fn charge(second: Int) -> Reply {
-  if 4 <= second <= 15 { :unavailable } else if second == 2 { :declined } else { :paid }
+type NoReply {}
+
+// Stands in for the provider, which is down from second 4 to second 15. At first it says so, and
+// then its calls fail with no reply.
+fn charge(second: Int) -> Reply fails NoReply {
+  if 6 <= second <= 15 { fail NoReply {} }
+  if 4 <= second <= 5 { :unavailable } else if second == 2 { :declined } else { :paid }
 }
 
 fn main() {

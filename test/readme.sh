@@ -16,6 +16,7 @@ block() { awk -v wanted="$1" '/^```/ { fences++; next } fences == 2 * wanted - 1
 
 grant=$(block 1)
 first=$(block 2)
+sharing=$(block 3)
 
 stet new . tool empty > /dev/null
 stet add ../breaker local/breaker > /dev/null
@@ -26,10 +27,108 @@ fail() {
   exit 1
 }
 
-{
-  printf '%s\n' "$first" | sed '/^fn charge(/d'
-  echo 'type Down {}'
-  echo 'fn charge() -> Reply { fail Down {} }'
-} > src/main.stet
+printf '%s\n' "$first" > src/main.stet
 report=$(stet run 2>&1) || fail 'the first example should run:'
-[ "$(echo "$report" | grep -c 'is open for another')" = 2 ] || fail 'two orders should be refused:'
+[ "$(echo "$report" | sed 's/another .*/another/')" = 'order 1: unavailable
+order 2: unavailable
+order 3: unavailable
+order 4: the circuit breaker is open for another
+order 5: the circuit breaker is open for another' ] || fail 'three orders should get through:'
+
+report=$(stet eval src/main.stet 'charge()' 2>&1) || true
+echo "$report" | grep -q 'fails' || fail "the first example's call should fail, and not return:"
+
+# The other examples get the first one's declarations, with a call that ends as a test chooses.
+declarations() {
+  echo 'import local/breaker { Counts, Rates }'
+  printf '%s\n' "$first" | sed -e '/^fn main(/,$d' -e '/^fn charge(/d'
+  cat <<'END'
+type Ending = returns(Reply) | times_out | breaks
+type TimedOut {}
+type Broken {}
+
+port World {
+  next_ending() -> Ending
+  has_hung_up() -> Bool
+}
+
+fn has_hung_up() -> Bool { World.has_hung_up() }
+
+fn charge() -> Reply {
+  match World.next_ending() {
+    :returns(reply) => reply
+    :times_out => fail TimedOut {}
+    :breaks => fail Broken {}
+  }
+}
+END
+}
+
+# Prints the lines of an example that use a breaker, without any that make one.
+guard_lines() {
+  if block "$1" | grep -q '^fn main('; then
+    block "$1" | sed -e '1,/var payments =/d' -e '$d' -e 's/^  //'
+  else
+    block "$1"
+  fi
+}
+
+# Every example that asks for a ticket has to count each call that it makes, however that ends,
+# both alone and as the README says to share it.
+for number in $(seq "$(($(grep -c '^```' "$project/README.md") / 2))"); do
+  block "$number" | grep -q '\.ask(' || continue
+  cat > "src/guard_$number.stet" <<END
+$(declarations)
+
+$sharing
+
+fn guard(edit payments: Breaker<Reply>) {
+$(guard_lines "$number" | sed 's/^/  /')
+}
+
+fn guard_shared() {
+$(guard_lines "$number" | sed -E 's/payments\.(record|return_unused)/_ = &/; s/payments\./Payments./; s/^/  /')
+}
+
+test "every call that's made is counted" (orders: u8, is_shared: Bool) {
+  watching = Settings { window: 9999, failure_limit: 9999, rates: Rates { failure_percent: none } }
+  var payments = Breaker<Reply>.new(judge, watching)
+  recent = if is_shared {
+    with Payments = take payments {
+      for _ in 0..orders { guard_shared() catch _ {} }
+      Payments.recent(Clock.monotonic())
+    }
+  } else {
+    for _ in 0..orders { guard(edit payments) catch _ {} }
+    payments.recent(Clock.monotonic())
+  }
+
+  calls = World.next_ending.calls
+  good = calls.count(call => call.result is some(:returns(:paid | :declined)))
+  expect recent == Counts { calls: calls.size, failures: calls.size - good }
+}
+END
+done
+
+# This is the example of an unused ticket.
+cat >> src/guard_4.stet <<'END'
+
+type Outage { orders: Int = 0 }
+
+Outage is World {
+  fn next_ending(self) -> Ending { :times_out }
+
+  fn has_hung_up(edit self) -> Bool {
+    @orders += 1
+    @orders % 2 == 1
+  }
+}
+
+test "three of 1,000 orders reach a dead provider, if every other one hangs up" with World = Outage {} {
+  var payments = Breaker<Reply>.new(judge, Settings { failure_limit: 3 })
+  for _ in 0..1000 { guard(edit payments) catch _ {} }
+  expect World.next_ending.calls.size == 3 and payments.state(Clock.monotonic()) == :open
+}
+END
+
+report=$(stet test src/guard_*.stet 2>&1) || fail 'the examples should work as shown:'
