@@ -25,3 +25,4 @@ None.
 10. The memory for rates is bounded by the number of slices, however heavy the traffic.
 11. A ticket handed back unused never counts as a call, good or bad.
 12. A program that never hands one back unused gets the same answers as if there were no way to.
+13. If I guard a call as README.md shows, it's counted, whether it returns an outcome or fails.

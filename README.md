@@ -16,12 +16,13 @@ this grant below the package's entry in your package.stet, or else give the ids 
 import local/breaker { Breaker, Settings, SlowCalls, Verdict }
 
 type Reply = paid | declined | unavailable
+type NoReply {}
 
 // A declined card means that the provider is working.
 fn judge(reply: Reply) -> Verdict { if reply is :unavailable { :failure } else { :success } }
 
-// Stands in for the real call. Give that a timeout, so that a hang comes back as an outcome.
-fn charge() -> Reply { :unavailable }
+// Stands in for the real call. Give that a timeout, so that a hang comes back as a failure.
+fn charge() -> Reply fails NoReply { fail NoReply {} }
 
 fn main() {
   settings = Settings { failure_limit: 3, slow_calls: SlowCalls { duration: 2s, limit: 5 } }
@@ -33,7 +34,8 @@ fn main() {
       continue
     }
 
-    reply = charge()
+    // Without this `catch`, a failure would skip `record`, and never be counted.
+    reply = charge() catch _ { Reply.unavailable }
     payments.record(ticket, reply, Clock.monotonic())
     Console.print("order {order}: {reply}")
   }
@@ -41,6 +43,13 @@ fn main() {
 ```
 Three orders reach the provider, and the last two are refused. demo/main.stet follows a whole outage
 and the recovery.
+
+**A failure that's passed on, or a panic, loses the ticket** if it comes between `ask` and `record`,
+and nothing warns you. While the breaker is closed, that call is never counted, so it can stay closed
+with the provider down. While it's half open, the trial holds its place until it's abandoned, which
+with the default settings can mean 90 seconds of refusals. So catch every failure in between, and
+make it an outcome that your judge calls a failure. To pass one on, call `record` inside the `catch`
+before you `fail`. To catch a panic too, make the call inside `tasks.isolated`.
 
 To share one breaker among tasks or cores, put it behind a port. Then write `Payments.ask(…)` and
 `_ = Payments.record(…)` inside `with Payments = Breaker<Reply>.new(judge, settings) { … }`. No lock
@@ -64,7 +73,7 @@ if has_hung_up() {
   return
 }
 
-reply = charge()
+reply = charge() catch _ { Reply.unavailable }
 payments.record(ticket, reply, Clock.monotonic())
 ```
 

@@ -3,6 +3,9 @@
 // Get a ticket from `ask`, make the call, and hand the ticket to `record` with the outcome. If you
 // never make the call, hand it to `return_unused` instead. The breaker never reads a clock, so each
 // step takes the time, as from `Clock.monotonic()`.
+//
+// If the call can fail, catch that and record it as an outcome. A failure that's passed on before
+// `record` drops the ticket, and so does a panic, and then the call isn't counted.
 
 pub module
 

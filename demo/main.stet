@@ -21,6 +21,9 @@ fn charge(second: Int) -> Reply fails NoReply {
   if 4 <= second <= 5 { :unavailable } else if second == 2 { :declined } else { :paid }
 }
 
+// Stands in for a call that hangs, and at last times out.
+fn charge_slowly() -> Reply fails NoReply { fail NoReply {} }
+
 fn main() {
   settings = Settings {
     window: 5,
@@ -43,12 +46,14 @@ fn main() {
       continue
     }
 
-    reply = charge(second)
+    // Without this `catch`, a failure would skip `record`, and never be counted.
+    reply = charge(second) catch _ { Reply.unavailable }
     payments.record(ticket, reply, now)
     Console.print("{second}s: {reply}, and the breaker is {payments.state(now)}")
   }
 
   now = start + 24s
-  receipt = payments.record(straggler, :unavailable, now)
+  reply = charge_slowly() catch _ { Reply.unavailable }
+  receipt = payments.record(straggler, reply, now)
   Console.print("24s: a failure from 0s is {receipt}, and the breaker is {payments.state(now)}")
 }

@@ -36,7 +36,7 @@ order 4: the circuit breaker is open for another
 order 5: the circuit breaker is open for another' ] || fail 'three orders should get through:'
 
 report=$(stet eval src/main.stet 'charge()' 2>&1) || true
-echo "$report" | grep -q 'fails' || fail "the first example's call should fail, and not return:"
+echo "$report" | grep -q '^charge() => fails ' || fail "the first example's call should fail, and not return:"
 
 # The other examples get the first one's declarations, with a call that ends as a test chooses.
 declarations() {

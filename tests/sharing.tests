@@ -1,4 +1,4 @@
-import breaker { Breaker, Rates, Receipt, Settings, Ticket }
+import breaker { Breaker, Rates, Receipt, Refusal, Settings, Ticket }
 import cores
 import tasks
 import ./helpers { at, counts, make_calls, new_breaker }
@@ -25,6 +25,21 @@ test "a ticket still counts once its breaker has been stored, and moved behind a
   with Circuit = take circuit {
     expect Circuit.record(ticket, 500, at(1s)) == :counted
     expect Circuit.state(at(1s)) == :open
+  }
+}
+
+type Desk { circuit: Breaker<Int>, tickets: List<Ticket<Int>> = [] }
+
+fn Desk.begin(edit self) fails Refusal { @tickets.push(@circuit.ask(at(0s))) }
+
+fn Desk.finish(edit self) -> Receipt? { @circuit.record(try @tickets.pop(), 500, at(0s)) }
+
+locked port FrontDesk = Desk { begin, finish }
+
+test "a breaker and its tickets can be kept in one record behind a port" {
+  with FrontDesk = Desk { circuit: new_breaker(settings) } {
+    for _ in 0..3 { FrontDesk.begin() }
+    expect List.filled_by(3, _ => FrontDesk.finish()) == [:counted, :counted, :late]
   }
 }
 
