@@ -1,6 +1,7 @@
 #!/bin/sh
-# A user's program can't reuse, copy, forge or alter a ticket, or copy a breaker. That's the
-# compiler's job, so no test or claim would notice if it stopped holding.
+# A user's program can't reuse, copy, forge or alter a ticket, hand it to a breaker of another
+# outcome type, or copy a breaker. That's the compiler's job, so no test or claim would notice if it
+# stopped holding.
 set -eu
 
 program=tmp/misuse.stet
@@ -13,6 +14,8 @@ check() {
 import breaker
 
 fn judge(verdict: breaker.Verdict) -> breaker.Verdict { verdict }
+
+fn trust<Outcome>(_outcome: Outcome) -> breaker.Verdict { :success }
 
 fn main() {
   var circuit = breaker.Breaker<breaker.Verdict>.new(judge)
@@ -45,6 +48,17 @@ done
 
 rejects unmet-trait 'circuit.record(copy ticket, :failure, now)' "$hand_back"
 rejects private-field 'ticket = breaker.Ticket { breaker_id: 0, period: 0, issued_at: now }' "$hand_back"
+
+# A ticket only fits a breaker of its own outcome type, even one with the same id.
+texts='var texts = breaker.Breaker<Str>.with_id(1, trust)'
+check "$texts" 'texts.record(texts.ask(now), "up", now)' ||
+  { printf '%s\n' "a proper use was rejected:" "$report"; exit 1; }
+numbers='var numbers = breaker.Breaker<Int>.with_id(1, trust)'
+rejects type-mismatch "$texts" "$numbers" 'numbers.record(texts.ask(now), 200, now)'
+for outcome in Int Text '[u8]'; do
+  rejects type-mismatch "$texts" "var other = breaker.Breaker<$outcome>.with_id(1, trust)" \
+    'other.return_unused(texts.ask(now), now)'
+done
 
 # Changing any one field could make a late, foreign or slow result pass for a good one.
 for change in 'breaker_id = 1' 'period = 1' 'issued_at = now'; do
