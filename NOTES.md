@@ -1,7 +1,10 @@
 # Notes
 
 ## Open questions about the spec
-None.
+- Is it all right that two uses of a ticket's name no longer build? You asked that every one should,
+  and also that borrowed outcomes can be shared (rule 14). I found no way to do that but to make
+  `Ticket` an alias, and Stet takes no alias in a trait line, `Ticket<T> is Named`, or in the bare
+  pattern `Ticket { .. }`. Both need `TicketFor` now. `Ticket<Reply>` works as a type as before.
 
 ## Rules that must always hold
 1. While the breaker is open, no call gets through, for the whole cool-down.
@@ -26,3 +29,4 @@ None.
 11. A ticket handed back unused never counts as a call, good or bad.
 12. A program that never hands one back unused gets the same answers as if there were no way to.
 13. If I guard a call as README.md shows, it's counted, whether it returns an outcome or fails.
+14. An outcome type that borrows works in a shared breaker just as it does alone.

@@ -54,7 +54,7 @@ before you `fail`. To catch a panic too, make the call inside `tasks.isolated`.
 To share one breaker among tasks or cores, put it behind a port. Then write `Payments.ask(…)` and
 `_ = Payments.record(…)` inside `with Payments = Breaker<Reply>.new(judge, settings) { … }`. No lock
 is held during your own call. Your judge does run under the lock, so a panic in it ends the whole
-program, even from an isolated task.
+program, even from an isolated task. Outcomes may borrow, as a `Str` does, just as they may alone.
 
 ```stet
 locked port Payments = Breaker<Reply> { ask, record, return_unused, state, recent }
@@ -136,6 +136,10 @@ copy has the same id.
 | `return_unused(ticket, now)` | Uses up a ticket whose call was never made. Returns an `Acceptance`: `:accepted`, or else `:late` or `:foreign` just as `record` would, and then no place is freed. |
 | `state(now)` | Returns `:closed`, `:open` or `:half_open`, as `ask` would find it at that time. It changes nothing. |
 | `recent(now)` | Returns `Counts { calls, failures, slow_calls }` for the rates' recent calls, or none if there are no rates. It changes nothing. |
+
+A ticket's type is `Ticket<Outcome>`, which is short for `TicketFor<fn(Outcome) -> Verdict>`. You'll
+see the long name in errors, and need it to give tickets a trait of your own, as in
+`TicketFor<Judge> is Named`.
 
 | Setting | Default | Meaning |
 |-|-|-|
@@ -266,8 +270,9 @@ moved forward, as described above. The rules about many calls are in proved.stet
 
 ### What's checked in other ways
 The compiler enforces that `ask`, `record`, `return_unused`, `state` and `recent` use nothing but
-their arguments. It also rejects a program that reuses, copies, forges or alters a ticket, or copies a
-breaker, and test/misuse.sh tries each of those misuses.
+their arguments. It also rejects a program that reuses, copies, forges or alters a ticket, hands one
+to a breaker of another outcome type, or copies a breaker, and test/misuse.sh tries each of those
+misuses.
 
 The defaults, the messages, the grant and sharing through a port are only tested, and so is that
 your judge isn't asked about an unused ticket. The tests also compare the breaker with a slow model

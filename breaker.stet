@@ -54,7 +54,11 @@ pub type Receipt = counted | late | foreign
 pub type Acceptance = accepted | late | foreign
 
 // Permission for one call. It can't be copied, so no result counts twice.
-pub unique type Ticket<Outcome> { breaker_id: Int, period: Size, issued_at: MonotonicTime }
+pub type Ticket<Outcome> = TicketFor<fn(Outcome) -> Verdict>
+
+// A port can't return a record whose type argument borrows, even if no field holds one. A judge's
+// type never borrows, so that stands for the outcome's.
+pub unique type TicketFor<Judge> { breaker_id: Int, period: Size, issued_at: MonotonicTime }
 
 // It can't be copied, since a copy would have the same id, and its tickets would count here.
 pub unique type Breaker<Outcome> {
@@ -207,7 +211,7 @@ pub fn Breaker.ask(edit self, now: MonotonicTime) -> Ticket<Outcome> fails Refus
     fail :trials_taken
   }
 
-  Ticket { breaker_id: @id, period: @period, issued_at: time }
+  TicketFor { breaker_id: @id, period: @period, issued_at: time }
 }
 
 // Hands a ticket back, with the outcome of its call.

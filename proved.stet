@@ -537,8 +537,8 @@ internal fn records_alike(
 
   claim result and first.is_like(second)
 
-  hand_back(edit first, Ticket { breaker_id: first.id, period, issued_at }, verdict, now)
-    == hand_back(edit second, Ticket { breaker_id: second.id, period, issued_at }, verdict, now)
+  hand_back(edit first, TicketFor { breaker_id: first.id, period, issued_at }, verdict, now)
+    == hand_back(edit second, TicketFor { breaker_id: second.id, period, issued_at }, verdict, now)
 }
 
 spec fn Breaker.is_like(self, other: Breaker<Outcome>) -> Bool {

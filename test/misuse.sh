@@ -47,7 +47,7 @@ for use in "$hand_back" "$unused"; do
 done
 
 rejects unmet-trait 'circuit.record(copy ticket, :failure, now)' "$hand_back"
-rejects private-field 'ticket = breaker.Ticket { breaker_id: 0, period: 0, issued_at: now }' "$hand_back"
+rejects private-field 'ticket = breaker.TicketFor { breaker_id: 0, period: 0, issued_at: now }' "$hand_back"
 
 # A ticket only fits a breaker of its own outcome type, even one with the same id.
 texts='var texts = breaker.Breaker<Str>.with_id(1, trust)'

@@ -1,6 +1,8 @@
 // An outcome type that borrows works in a shared breaker just as it does alone.
 
-import breaker { Acceptance, Breaker, Counts, Receipt, Refusal, Settings, State, Ticket, Verdict }
+import breaker {
+  Acceptance, Breaker, Counts, Receipt, Refusal, Settings, State, Ticket, TicketFor, Verdict,
+}
 import random
 import ./helpers { at, small_settings }
 
@@ -158,4 +160,18 @@ test "any outcome that borrows gets the same answers shared as alone" (seed: u64
       now => (Mixtures.state(now), Mixtures.recent(now)),
     )
   }
+}
+
+trait Named { name(self) -> Text }
+
+TicketFor<Judge> is Named {
+  fn name(self) -> Text { "a ticket" }
+}
+
+fn keep<Outcome>(take ticket: Ticket<Outcome>) -> List<Ticket<Outcome>> { [ticket] }
+
+test "a ticket is named by its outcome's type, and takes a trait by its long name" {
+  var circuit = Breaker<Str>.new(judge_text)
+  ticket: Ticket<Str> = circuit.ask(at(0s))
+  expect Named.name(keep(ticket)[0]) == "a ticket"
 }
