@@ -92,9 +92,18 @@ settings = Settings {
   rates: Rates { slice: 1s, slices: 60, min_calls: 5, failure_percent: 50 },
 }
 ```
-At 200 calls a second, that rides out a two-second outage, and the count opens it five seconds into a
-longer one. At one call in ten seconds, the rate notices a dead provider within a minute. Keep
-`min_calls` no higher than the calls in your quietest minute, or the rate can't open it then.
+**Whether that rides out an outage depends on the good calls before it,** which have to outnumber the
+last minute's failures. At 200 calls a second, a two-second outage is 400 failures, so it takes at
+least 401 recent good calls. After a healthy minute, the count opens it five seconds into a longer
+outage. But a breaker that's new or has just closed has no good calls to set against one, so five
+failures, or 25ms at that pace, open it for the whole cool-down. At one call in ten seconds, the rate
+notices a dead provider within a minute.
+
+A higher `min_calls` protects that start. With 801, which is over twice the outage's calls, one such
+outage alone can't open it, whenever it comes. In return, a new breaker sends a dead provider 801
+calls, and the rate can't open it in any minute that has fewer. At one call in ten seconds, that
+leaves the count, which takes nearly three hours. To avoid that, keep `min_calls` no higher than the
+calls in your quietest minute.
 
 **The default count stays on until you change it.** With just `Settings { rates: Rates {} }`, 10
 failures among the last 20 results still open the breaker. To go by rates alone, add

@@ -17,6 +17,9 @@ block() { awk -v wanted="$1" '/^```/ { fences++; next } fences == 2 * wanted - 1
 grant=$(block 1)
 first=$(block 2)
 sharing=$(block 3)
+rates=$(block 5)
+reading=$(block 6)
+blocks=6
 
 stet new . tool empty > /dev/null
 stet add ../breaker local/breaker > /dev/null
@@ -26,6 +29,9 @@ fail() {
   printf '%s\n' "$1" "$report"
   exit 1
 }
+
+report=$(grep -n '^```' "$project/README.md")
+[ "$(echo "$report" | wc -l)" -eq $((2 * blocks)) ] || fail 'each example needs a test here:'
 
 printf '%s\n' "$first" > src/main.stet
 report=$(stet run 2>&1) || fail 'the first example should run:'
@@ -75,7 +81,7 @@ guard_lines() {
 
 # Every example that asks for a ticket has to count each call that it makes, however that ends,
 # both alone and as the README says to share it.
-for number in $(seq "$(($(grep -c '^```' "$project/README.md") / 2))"); do
+for number in $(seq $blocks); do
   block "$number" | grep -q '\.ask(' || continue
   cat > "src/guard_$number.stet" <<END
 $(declarations)
@@ -132,3 +138,23 @@ test "three of 1,000 orders reach a dead provider, if every other one hangs up" 
 END
 
 report=$(stet test src/guard_*.stet 2>&1) || fail 'the examples should work as shown:'
+
+# The README's figures for outages are tested in tests/rates.tests, with a copy of its settings.
+cat > src/rates.stet <<END
+$(declarations)
+
+$(sed -n '/^const from_readme/,/^}/p' "$project/tests/rates.tests")
+
+fn main() {
+$(printf '%s\n' "$rates" | sed 's/^/  /')
+  if settings != from_readme { panic("tests/rates.tests has other settings") }
+  var payments = Breaker<Reply>.new(judge, settings)
+  for reply in [Reply.paid, :declined, :unavailable] {
+    payments.record(payments.ask(Clock.monotonic()), reply, Clock.monotonic())
+  }
+
+$(printf '%s\n' "$reading" | sed 's/^/  /')
+}
+END
+report=$(stet run src/rates.stet 2> errors) || report=$(cat errors)
+[ "$report" = 'of 3 calls, 1 failed and 0 were slow' ] || fail 'the examples of rates should run:'
