@@ -8,8 +8,9 @@
 
 ## Rules that must always hold
 1. While the breaker is open, no call gets through, for the whole cool-down.
-2. While it tests recovery, no more trials get through than I allowed, and it closes only once all
-   of them have gone well. A ticket that's handed back unused was no trial, and its place is free.
+2. While it tests recovery, no more trials get through in one round than I allowed, and it closes
+   only once all of them have gone well. A trial from an earlier round holds no place. A ticket
+   that's handed back unused was no trial, and its place is free.
 3. A result from before any change of state leaves the breaker untouched, even if it has since
    closed again. A late result may store an expiry that it's the first to find, since time ended
    that round, and the result's outcome leaves no trace. No result counts twice. The same goes for

@@ -158,7 +158,7 @@ see the long name in errors, and need it to give tickets a trait of your own, as
 | `slow_calls` | none | A call that takes at least `duration` is slow, and `limit` recent ones open the breaker. A slow failure counts toward both limits. `limit: none` turns this count off, and `duration` still says which calls and trials are slow. |
 | `rates` | none | A `Rates`, with the settings below. |
 | `cool_down` | 30s | How long it stays open. |
-| `trials` | 3 | How many calls it admits in each round of testing recovery. |
+| `trials` | 3 | How many calls it admits in each round of testing recovery. Those from earlier rounds may still be running. |
 | `trial_timeout` | 60s | A trial that's out for this long is abandoned. Make it longer than a healthy call takes, or the breaker can never close. |
 
 | In `Rates` | Default | Meaning |
@@ -184,10 +184,16 @@ At least one of the four limits, the two counts and the two percentages, has to 
 - **A reading** of a closed breaker is for the time that you give. From an opening until it closes,
   the numbers stay as they were just after the result that opened it, whichever limit that reached.
 - **Open,** it admits nothing for the cool-down.
-- **Half open,** it admits `trials` calls in all, so one that has a result doesn't make room for
-  another. If each succeeds and isn't slow, it closes with no recent calls. The first that fails, is
-  slow or is abandoned reopens it. After an abandoned trial, the cool-down runs from the moment that
-  it expired.
+- **Half open,** it admits a round of `trials` calls in all, so one that has a result doesn't make
+  room for another. If each succeeds and isn't slow, it closes with no recent calls. The first that
+  fails, is slow or is abandoned reopens it. After an abandoned trial, the cool-down runs from the
+  moment that it expired.
+- **`trials` limits one round, and not the calls that are running.** A trial from an earlier round
+  holds no place, and `trial_timeout` doesn't stop your call, so trials that hang can pile up. Rounds
+  are at least a cool-down apart. So if your own timeout ends each call within `cool_down` of its
+  `ask`, no more than `trials` run at once. With a longer timeout, multiply that by timeout /
+  `cool_down`, rounded up: 3 trials, a timeout of 5s and a cool-down of 1s allow at most 15. With no
+  timeout, or a cool-down of 0s, there's no limit.
 - **An unused ticket** isn't a success, a failure or a slow call, and your judge isn't asked. It takes
   no room in the window, isn't in a reading and doesn't start the first slice. A trial's place can be
   passed on any number of times, each with a full `trial_timeout`, and the trials that have passed
