@@ -6,7 +6,8 @@ the same decisions.
 
 Add it with `stet add PATH_TO_THIS_FOLDER local/breaker`. Each breaker draws a random id, so put
 this grant below the package's entry in your package.stet, or else give the ids yourself (see
-[Making a breaker](#making-a-breaker)).
+[Making a breaker](#making-a-breaker)). If your program says `must not panic`, first see
+[Where it can't be used](#where-it-cant-be-used).
 
 ```
   may use Random.bytes
@@ -134,6 +135,13 @@ calls that it never admitted, or close though one of its own trials failed.
 A breaker can't be copied, or compared with `==`. You can move it, store it or share it through a
 port, and its tickets still count. Stet does let test code `copy` a breaker or a ticket, and such a
 copy has the same id.
+
+## Where it can't be used
+| Limit | What to do instead |
+|-|-|
+| Under `must not panic`, a release refuses `ask`, `record`, `return_unused` and `recent`. `stet prove` tells you sooner. | Write `must only panic explicitly`. It still proves your own code's guards, but allows a call of `panic`, and doesn't cover packages. |
+| A breaker can't be kept in `shared_state`, which copies its state so that it can roll back. | Give it a `locked port` of its own, as above, and call that outside your changes. |
+| `Settings` can't be read straight from JSON, since it holds Durations. | Read a record of your own, with `time.Milliseconds` for each duration, and build `Settings` from that. |
 
 ## Calls
 | Call | What it does |
@@ -289,7 +297,11 @@ their arguments. It also rejects a program that reuses, copies, forges or alters
 to a breaker of another outcome type, or copies a breaker, and test/misuse.sh tries each of those
 misuses.
 
-The defaults, the messages, the grant and sharing through a port are only tested, and so is that
-your judge isn't asked about an unused ticket. The tests also compare the breaker with a slow model
-on random events, with and without unused tickets. Nothing checks how long a call takes, though
-test/large.stet, test/large_rates.stet and test/large_unused.stet each run ten million of them.
+test/readme.sh runs this page's examples, and checks that they count each call, whether it returns or
+fails. test/limits.sh tries each place where a breaker can't be used, and what to do instead.
+
+The defaults, the messages, the grant and sharing through a port are only tested. So are the figures
+for outages, the limit on trials that run at once, and that your judge isn't asked about an unused
+ticket. The tests also compare the breaker with a slow model on random events, with and without
+unused tickets. Nothing checks how long a call takes, though test/large.stet, test/large_rates.stet
+and test/large_unused.stet each run ten million of them.
