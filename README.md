@@ -48,9 +48,10 @@ and the recovery.
 **A failure that's passed on, or a panic, loses the ticket** if it comes between `ask` and `record`,
 and nothing warns you. While the breaker is closed, that call is never counted, so it can stay closed
 with the provider down. While it's half open, the trial holds its place until it's abandoned, which
-with the default settings can mean 90 seconds of refusals. So catch every failure in between, and
-make it an outcome that your judge calls a failure. To pass one on, call `record` inside the `catch`
-before you `fail`. To catch a panic too, make the call inside `tasks.isolated`.
+with the default settings can mean 90 seconds of refusals. So catch the call's failure, and make it
+an outcome that your judge calls a failure. To pass it on, call `record` inside the `catch` before you
+`fail`. To catch a panic too, make the call inside `tasks.isolated`. Do anything else that can fail
+before `ask` or after `record`.
 
 To share one breaker among tasks or cores, put it behind a port. Then write `Payments.ask(…)` and
 `_ = Payments.record(…)` inside `with Payments = Breaker<Reply>.new(judge, settings) { … }`. No lock
