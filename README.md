@@ -156,8 +156,8 @@ copy has the same id.
 | `recent(now)` | Returns `Counts { calls, failures, slow_calls }` for the rates' recent calls, or none if there are no rates. It changes nothing. |
 
 A ticket's type is `Ticket<Outcome>`, which is short for `TicketFor<fn(Outcome) -> Verdict>`. You'll
-see the long name in errors, and need it to give tickets a trait of your own, as in
-`TicketFor<Judge> is Named`.
+see the long name in errors. You need it in a trait line, as in `TicketFor<Judge> is Named`, and in
+the bare pattern `TicketFor { .. }`.
 
 | Setting | Default | Meaning |
 |-|-|-|
