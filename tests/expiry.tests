@@ -25,6 +25,19 @@ test "a quiet spell can cover both the expiry and the cool-down" {
   expect circuit.state(at(25s)) == :closed
 }
 
+test "with no cool-down, the ask that finds an expiry begins the next round" {
+  var circuit =
+    new_breaker(Settings { failure_limit: 1, cool_down: 0s, trials: 1, trial_timeout: 5s })
+  make_calls(edit circuit, [500])
+  first = circuit.ask(at(0s))
+  expect circuit.ask(at(4s)) fails :trials_taken
+  second = circuit.ask(at(5s))
+  expect circuit.record(first, 200, at(5s)) == :late
+  expect circuit.state(at(5s)) == :half_open
+  expect circuit.record(second, 200, at(6s)) == :counted
+  expect circuit.state(at(6s)) == :closed
+}
+
 test "once a trial has expired, its whole round is late, though nobody has asked since" {
   var circuit = opened()
   first = circuit.ask(at(10s))

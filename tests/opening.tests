@@ -26,6 +26,23 @@ test "a limit as large as the window means failures in a row" {
   expect circuit.state(at(0s)) == :open
 }
 
+test "the window holds results in the order that they come back, and not that of their tickets" {
+  var circuit = new_breaker(Settings { window: 2, failure_limit: 2 })
+  first = circuit.ask(at(0s))
+  second = circuit.ask(at(1s))
+  third = circuit.ask(at(2s))
+  expect circuit.record(first, 500, at(3s)) == :counted
+  if each(true, false) {
+    expect circuit.record(third, 500, at(3s)) == :counted
+    expect circuit.state(at(3s)) == :open
+    expect circuit.record(second, 200, at(3s)) == :late
+  } else {
+    expect circuit.record(third, 200, at(3s)) == :counted
+    expect circuit.record(second, 500, at(3s)) == :counted
+    expect circuit.state(at(3s)) == :closed
+  }
+}
+
 test "old failures count unless there's a maximum age" {
   var circuit = new_breaker(Settings { failure_limit: 2 })
   make_calls(edit circuit, [500])

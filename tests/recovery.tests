@@ -70,6 +70,14 @@ test "a time that goes backward doesn't shorten the cool-down" {
   expect circuit.ask(at(11s)) fails :open(7s)
 }
 
+test "a refused ask moves the time forward, so an earlier one has no longer to wait" {
+  var circuit = new_breaker(Settings { failure_limit: 1 })
+  make_calls(edit circuit, [500])
+  expect circuit.ask(at(20s)) fails :open(10s)
+  expect circuit.ask(at(5s)) fails :open(10s)
+  expect circuit.ask(at(30s)) succeeds
+}
+
 test "with no cool-down, trials begin at once" {
   var circuit = new_breaker(Settings { ..settings, cool_down: 0s })
   make_calls(edit circuit, [500, 500])

@@ -142,6 +142,15 @@ test "a trial needs some time to come back" {
   expect new_breaker(Settings { trial_timeout: each(0s, -1s) }) fails :trial_timeout
 }
 
+test "a window that's too narrow for the default failure limit is refused for that limit" {
+  expect make_either_way(Settings { window: 5 }) fails :failure_limit
+}
+
+test "a wrong window is named before wrong trials, and those before wrong rates" {
+  expect make_either_way(Settings { window: 0, trials: 0 }) fails :window
+  expect make_either_way(Settings { trials: 0, rates: Rates { slices: 0 } }) fails :trials
+}
+
 test "both ways to make a breaker refuse a setting with the same message" {
   _ = make_either_way(Settings { trials: 0 }) catch problem {
     expect "{problem}" == "the circuit breaker's trials must be at least 1"

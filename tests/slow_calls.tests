@@ -1,4 +1,4 @@
-import breaker { Settings, SlowCalls }
+import breaker { Settings, SlowCalls, State }
 import ./helpers { at, make_call, make_calls, new_breaker }
 
 const settings = Settings {
@@ -23,6 +23,15 @@ test "slow calls leave the window too" {
   make_calls(edit circuit, [200, 200], 2s)
   make_call(edit circuit, 200, 2s, 4s)
   expect circuit.state(at(4s)) == :closed
+}
+
+test "a slow call stops counting once its result reaches the maximum age" {
+  var circuit =
+    new_breaker(Settings { max_age: 10s, slow_calls: SlowCalls { duration: 2s, limit: 2 } })
+  make_call(edit circuit, 200, 0s, 2s)
+  (start, end, state) = each((9s, 11s, State.open), (10s, 12s, State.closed))
+  make_call(edit circuit, 200, start, end)
+  expect circuit.state(at(end)) == state
 }
 
 test "failures and slow calls aren't added together" {

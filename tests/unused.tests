@@ -114,6 +114,17 @@ test "an unused ticket moves the time forward, and never back" {
   expect circuit.ask(at(12s)) fails :open(6s)
 }
 
+test "an unused ticket that's late doesn't move the time" {
+  var circuit = new_breaker(Settings { failure_limit: 1, trials: 1 })
+  kept = circuit.ask(at(0s))
+  make_calls(edit circuit, [500])
+  make_calls(edit circuit, [200], 30s)
+  expect circuit.state(at(30s)) == :closed
+  expect circuit.return_unused(kept, at(1000s)) == :late
+  make_calls(edit circuit, [500], 31s)
+  expect circuit.ask(at(41s)) fails :open(20s)
+}
+
 test "once a trial has expired, handing a ticket back only makes that final" {
   var circuit = opened()
   first = circuit.ask(at(10s))
