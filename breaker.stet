@@ -45,9 +45,9 @@ Refusal is Shown {
   }
 }
 
-// What became of a result. Only one that's `counted` has any effect.
-// One that's `late` has a ticket from before a change of state, and one that's `foreign` has
-// another breaker's ticket.
+// What became of a result. One that's `late` has a ticket from before a change of state, and one
+// that's `foreign` has another breaker's ticket. Their outcomes are ignored, but a late result
+// that's the first to find its round expired makes that final, which reopens the breaker.
 pub type Receipt = counted | late | foreign
 
 // Whether a ticket that came back was still good. `late` and `foreign` are as in a `Receipt`.
@@ -198,13 +198,13 @@ pub fn Breaker.ask(edit self, now: MonotonicTime) -> Ticket<Outcome> fails Refus
   }
 
   time = @time_for(now)
-  if @trial_expired_at(time) is some(expiry) { @reopen_at(expiry) }
+  if @trial_expired_at(time) is some(expiry) { @enter(:open, expiry) }
   @latest = time
 
   if @phase is :open(since) {
     left = @cool_down_left(since, time)
     if left > 0s { fail :open(left) }
-    @enter(:half_open(Trials.new()))
+    @enter(:half_open, time)
   }
 
   if edit @phase is :half_open(trials) and not trials.admit(time, @settings.trials) {
@@ -229,14 +229,7 @@ pub fn Breaker.record(
       and now - (old ticket).issued_at >= slow.duration,
   }
 
-  claim (result == :late)
-    == (ticket.breaker_id == @id
-      and (ticket.period != before.period or before.has_expired_trial(time_back)))
-  claim if ticket.breaker_id != @id { result == :foreign }
-  claim if result == :foreign and ticket.breaker_id == @id {
-    before.phase is :open(_)
-      or (before.phase is :half_open(trials) and not trials.pending.has(ticket.issued_at))
-  }
+  claim as_acceptance(result) == before.answer_to(ticket, time_back)
 
   // A round is only decided by tickets that match a trial that's still out.
   claim if result == :counted and before.phase is :half_open(trials) {
@@ -265,36 +258,17 @@ pub fn Breaker.record(
     before.state(now) == :open
   }
 
-  match @accept(ticket, now) {
+  match @accept_or_reopen(ticket, now) {
     :accepted => {}
     :late => return :late
     :foreign => return :foreign
   }
 
-  time = @latest
-  call = Call {
-    has_failed: @judge(outcome) is :failure,
-    // This goes by the caller's own time, so a wait to hand the ticket back doesn't make it slow.
-    is_slow: @settings.slow_calls is some(slow) and now - ticket.issued_at >= slow.duration,
-  }
-
-  match edit @phase {
-    :closed(window) => {
-      var has_reached_limit = window.add(call, time, @settings)
-      if edit @slices is some(slices) and slices.add(call, time) { has_reached_limit = true }
-      if has_reached_limit { @enter(:open(time)) }
-    }
+  call = @judge_call(outcome, ticket.issued_at, now)
+  match @phase {
+    :closed(_) => @count_call(call)
     :open(_) => never
-    :half_open(trials) => {
-      if call.has_failed or call.is_slow {
-        @enter(:open(time))
-      } else if trials.passed + 1 == @settings.trials {
-        @enter(:closed(Window.new()))
-        @slices = empty_slices(@settings)
-      } else {
-        trials.pass(ticket.issued_at)
-      }
-    }
+    :half_open(_) => @count_trial(call, ticket.issued_at)
   }
 
   :counted
@@ -310,15 +284,7 @@ pub fn Breaker.return_unused(
   spec before = old self
   spec time_back = max(now, before.latest)
 
-  claim (result == :late)
-    == (ticket.breaker_id == @id
-      and (ticket.period != before.period or before.has_expired_trial(time_back)))
-  claim if ticket.breaker_id != @id { result == :foreign }
-  claim if result == :foreign and ticket.breaker_id == @id {
-    before.phase is :open(_)
-      or (before.phase is :half_open(trials) and not trials.pending.has(ticket.issued_at))
-  }
-
+  claim result == before.answer_to(ticket, time_back)
   claim if result == :accepted {
     @latest == time_back and @has_only_freed(before, ticket.issued_at)
   } else if result == :late and ticket.period == before.period {
@@ -330,7 +296,7 @@ pub fn Breaker.return_unused(
   // A call that nobody made neither opens nor closes it, and the rates never see it.
   claim @state(now) == before.state(now) and identical(@slices, before.slices)
 
-  acceptance = @accept(ticket, now)
+  acceptance = @accept_or_reopen(ticket, now)
   if acceptance == :accepted and edit @phase is :half_open(trials) {
     trials.withdraw(ticket.issued_at)
   }
@@ -338,15 +304,16 @@ pub fn Breaker.return_unused(
   acceptance
 }
 
-fn empty_slices(settings: Settings) -> Slices? {
-  proved require settings.problem() is none
+// The steps below that are `inline` are so for speed. Without it, test/large.stet or
+// test/large_rates.stet does 10% to 20% more work.
 
-  Slices.new(try settings.rates)
-}
-
-// Checks a ticket that has come back, and moves the time along if it's still good.
-// Without `inline`, test/large.stet takes about 1.15 times as long.
-inline fn Breaker.accept(edit self, ticket: Ticket<Outcome>, now: MonotonicTime) -> Acceptance {
+// Checks a ticket that has come back, and moves the time along if it's still good. If a trial in
+// the ticket's own round has expired, this reopens the breaker instead, and the ticket is late.
+inline fn Breaker.accept_or_reopen(
+  edit self,
+  ticket: Ticket<Outcome>,
+  now: MonotonicTime,
+) -> Acceptance {
   if ticket.breaker_id != @id { return :foreign }
   if ticket.period != @period { return :late }
 
@@ -354,7 +321,7 @@ inline fn Breaker.accept(edit self, ticket: Ticket<Outcome>, now: MonotonicTime)
   // with an earlier time could still count in a round that this one was told is over.
   time = @time_for(now)
   if @trial_expired_at(time) is some(expiry) {
-    @reopen_at(expiry)
+    @enter(:open, expiry)
     return :late
   }
 
@@ -374,6 +341,65 @@ fn Breaker.could_have_issued(self, ticket: Ticket<Outcome>) -> Bool {
   }
 }
 
+inline fn Breaker.judge_call(
+  self,
+  outcome: Outcome,
+  issued_at: MonotonicTime,
+  now: MonotonicTime,
+) -> Call {
+  Call {
+    has_failed: @judge(outcome) is :failure,
+    // This goes by the caller's own time, so a wait to hand the ticket back doesn't make it slow.
+    is_slow: @settings.slow_calls is some(slow) and now - issued_at >= slow.duration,
+  }
+}
+
+// Counts a closed breaker's result, and opens it if that reaches a limit.
+inline fn Breaker.count_call(edit self, call: Call) {
+  proved require @phase is :closed(_)
+
+  :closed(window) = edit @phase else never
+  var has_reached_limit = window.add(call, @latest, @settings)
+  if edit @slices is some(slices) and slices.add(call, @latest) { has_reached_limit = true }
+  if has_reached_limit { @enter(:open, @latest) }
+}
+
+// Counts a trial's result. A bad one reopens the breaker, and the round's last good one closes it.
+inline fn Breaker.count_trial(edit self, call: Call, issued_at: MonotonicTime) {
+  proved require @phase is :half_open(round) and round.pending.has(issued_at)
+
+  :half_open(trials) = edit @phase else never
+  if call.has_failed or call.is_slow {
+    @enter(:open, @latest)
+  } else if trials.passed + 1 == @settings.trials {
+    @enter(:closed, @latest)
+  } else {
+    trials.pass(issued_at)
+  }
+}
+
+// Every change of state goes through here, which makes all earlier tickets late. `time` is when the
+// change happened, so after an expiry it doesn't matter who noticed it, or when.
+inline fn Breaker.enter(edit self, state: State, time: MonotonicTime) {
+  proved require time >= @latest
+
+  @period += 1
+  @latest = time
+  @phase = match state {
+    :closed => :closed(Window.new())
+    :open => :open(time)
+    :half_open => :half_open(Trials.new())
+  }
+
+  if state == :closed { @slices = empty_slices(@settings) }
+}
+
+fn empty_slices(settings: Settings) -> Slices? {
+  proved require settings.problem() is none
+
+  Slices.new(try settings.rates)
+}
+
 // Callers that share a breaker may read the clock in one order and reach it in another, so an
 // earlier time counts as the latest one that the breaker has seen.
 fn Breaker.time_for(self, now: MonotonicTime) -> MonotonicTime { max(now, @latest) }
@@ -385,23 +411,6 @@ fn Breaker.trial_expired_at(self, time: MonotonicTime) -> MonotonicTime? {
 
 fn Breaker.cool_down_left(self, since: MonotonicTime, time: MonotonicTime) -> Duration {
   @settings.cool_down - (time - since)
-}
-
-// The cool-down runs from the expiry, so it doesn't matter who noticed it, or when.
-fn Breaker.reopen_at(edit self, expiry: MonotonicTime) {
-  proved require expiry >= @latest
-
-  @phase = :open(expiry)
-  @period += 1
-  @latest = expiry
-}
-
-// Every other change of state goes through here, which makes all earlier tickets late.
-fn Breaker.enter(edit self, take phase: Phase) {
-  proved require @allows(phase)
-
-  @phase = phase
-  @period += 1
 }
 
 // The claims are written in terms of these definitions, which are never compiled.
@@ -425,6 +434,25 @@ spec fn Breaker.has_admitted_trial(self, before: Breaker<Outcome>) -> Bool {
       and trials.pending == earlier.pending + [@latest]
   } else {
     @period > before.period and trials.passed == 0 and trials.pending == [@latest]
+  }
+}
+
+// What a ticket is told if it comes back at this time, whether it has a result or is unused.
+spec fn Breaker.answer_to(self, ticket: Ticket<Outcome>, time: MonotonicTime) -> Acceptance {
+  if ticket.breaker_id != @id { return :foreign }
+  if ticket.period != @period or @has_expired_trial(time) { return :late }
+  match @phase {
+    :closed(_) => :accepted
+    :open(_) => :foreign
+    :half_open(trials) => if trials.pending.has(ticket.issued_at) { :accepted } else { :foreign }
+  }
+}
+
+spec fn as_acceptance(receipt: Receipt) -> Acceptance {
+  match receipt {
+    :counted => :accepted
+    :late => :late
+    :foreign => :foreign
   }
 }
 
