@@ -148,8 +148,8 @@ pub fn Breaker.state(self, now: MonotonicTime) -> State {
 pub fn Breaker.recent(self, now: MonotonicTime) -> Counts? {
   claim (result is none) == (@settings.rates is none)
   claim if result is some(counts) and @slices is some(slices) {
-    counts.numbers()
-      == slices.numbers_at(if @state(now) == :closed { max(now, @latest) } else { slices.latest })
+    counts.as_spec()
+      == slices.counts_at(if @state(now) == :closed { max(now, @latest) } else { slices.latest })
   }
 
   slices = try @slices
@@ -420,7 +420,7 @@ spec fn Breaker.is_new(self, settings: Settings) -> Bool {
   @settings == settings
     and @phase is :closed(window)
     and window.is_empty()
-    and (if @slices is some(slices) { slices.is_empty() })
+    and (if @slices is some(slices) { slices.is_new() })
     and @stores_less_than_limits()
     and every now: MonotonicTime { @latest <= now }
 }
@@ -487,7 +487,7 @@ spec fn Breaker.has_counted(
 
 // Whether one more result would trip a rate.
 spec fn Breaker.reaches_rate_with(self, call: Call, time: MonotonicTime) -> Bool {
-  @slices is some(slices) and slices.numbers_at(time).with_call(call).trips(call, slices.rates)
+  @slices is some(slices) and slices.counts_at(time).with_call(call).trips(call, slices.rates)
 }
 
 // The rates only take in a result that's counted while it's closed, and start again as it closes.
@@ -495,9 +495,9 @@ spec fn Breaker.has_updated_slices(self, before: Breaker<Outcome>, call: Call) -
   if @slices is some(slices) and before.slices is some(earlier) {
     if before.phase is :closed(_) {
       slices.has_added(earlier, call, @latest)
-        and slices.numbers_at(@latest) == earlier.numbers_at(@latest).with_call(call)
+        and slices.counts_at(@latest) == earlier.counts_at(@latest).with_call(call)
     } else if @phase is :closed(_) {
-      slices.is_empty()
+      slices.is_new()
     } else {
       identical(slices, earlier)
     }

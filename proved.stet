@@ -353,8 +353,8 @@ internal fn decides_by_its_reading(
   if circuit.record(ticket, verdict, now) != :counted { return proof_only(true) }
   after = circuit.recent(now) else return proof_only(false)
   proof_only(
-    after.numbers() == before.numbers().with_call(call)
-      and (circuit.state(now) != :closed) == (reaches_count or after.numbers().trips(call, rates))
+    after.as_spec() == before.as_spec().with_call(call)
+      and (circuit.state(now) != :closed) == (reaches_count or after.as_spec().trips(call, rates))
   )
 }
 
@@ -434,8 +434,8 @@ internal fn rate_opens_in_an_outage(edit circuit: Breaker<Verdict>, now: Monoton
     invariant done < rates.min_calls
       and circuit.phase is :closed(_)
       and circuit.slices is some(slices)
-      and slices.numbers_at(time).failures == slices.numbers_at(time).calls
-      and slices.numbers_at(time).calls >= done
+      and slices.counts_at(time).failures == slices.counts_at(time).calls
+      and slices.counts_at(time).calls >= done
 
     ticket = circuit.ask(now) catch _ { return false }
     circuit.record(ticket, :failure, now)

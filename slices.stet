@@ -36,7 +36,7 @@ pub type Slices {
     every j in 0..i { @stored[i].number - @stored[j].number >= i - j }
   }
   claim every i in 0..@stored.size {
-    @total.numbers_since(@stored[i].before) == numbers_from(@history, @stored[i].number)
+    @total.spec_since(@stored[i].before) == counts_from(@history, @stored[i].number)
   }
   // A result is in a stored slice, unless it's too old.
   claim every i in 1..@stored.size {
@@ -49,6 +49,8 @@ pub type Slices {
 // A result, and the number of the slice that it was counted in.
 data Entry { slice: Int, call: Call }
 
+// Tests compare slices to show that nothing changed. `==` can't be derived for a record with a
+// `ProofOnly` field, and `history` holds nothing at run time, so this compares all the others.
 Slices is Equal {
   fn equals(self, other: Self) -> Bool {
     @rates == other.rates
@@ -62,7 +64,7 @@ Slices is Equal {
 pub fn Slices.new(rates: Rates) -> Slices {
   proved require rates.is_usable()
 
-  claim result.rates == rates and result.is_empty()
+  claim result.rates == rates and result.is_new()
 
   Slices { rates }
 }
@@ -72,8 +74,8 @@ pub fn Slices.add(edit self, call: Call, time: MonotonicTime) -> Bool {
   proved require time >= @latest
 
   claim @has_added(old self, call, time)
-  claim @numbers_at(time) == (old self).numbers_at(time).with_call(call)
-  claim result == @numbers_at(time).trips(call, @rates)
+  claim @counts_at(time) == (old self).counts_at(time).with_call(call)
+  claim result == @counts_at(time).trips(call, @rates)
 
   if @stored.is_empty() { @start = time }
   @latest = time
@@ -117,7 +119,7 @@ fn reaches(part: Size, whole: Size, percentage: Int?) -> Bool {
 pub fn Slices.recent(self, time: MonotonicTime) -> Counts {
   proved require time >= @latest
 
-  claim result.numbers() == @numbers_at(time)
+  claim result.as_spec() == @counts_at(time)
 
   // No result is held against a service for longer than all of the slices together.
   claim if (time - @latest).micros() >= @rates.slices * @rates.slice.micros() {
@@ -167,21 +169,21 @@ fn Counts.since(self, before: Counts) -> Counts {
 
 // The claims are written in terms of these definitions, which are never compiled.
 
-// Counts that have no upper bound.
-pub spec data Numbers { calls: Int, failures: Int, slow_calls: Int }
+// `Counts` for claims alone. Its numbers have no upper bound, so a claim can always add to them.
+pub spec data SpecCounts { calls: Int, failures: Int, slow_calls: Int }
 
-internal spec fn Counts.numbers(self) -> Numbers { @numbers_since(Counts {}) }
+internal spec fn Counts.as_spec(self) -> SpecCounts { @spec_since(Counts {}) }
 
-spec fn Counts.numbers_since(self, before: Counts) -> Numbers {
-  Numbers {
+spec fn Counts.spec_since(self, before: Counts) -> SpecCounts {
+  SpecCounts {
     calls: @calls - before.calls,
     failures: @failures - before.failures,
     slow_calls: @slow_calls - before.slow_calls,
   }
 }
 
-pub spec fn Numbers.with_call(self, call: Call) -> Numbers {
-  Numbers {
+pub spec fn SpecCounts.with_call(self, call: Call) -> SpecCounts {
+  SpecCounts {
     calls: @calls + 1,
     failures: @failures + Int(call.has_failed),
     slow_calls: @slow_calls + Int(call.is_slow),
@@ -189,7 +191,7 @@ pub spec fn Numbers.with_call(self, call: Call) -> Numbers {
 }
 
 // Whether a call that's among these numbers opens the breaker by a rate.
-pub spec fn Numbers.trips(self, call: Call, rates: Rates) -> Bool {
+pub spec fn SpecCounts.trips(self, call: Call, rates: Rates) -> Bool {
   @calls >= rates.min_calls
     and ((call.has_failed
         and rates.failure_percent is some(percent)
@@ -200,12 +202,12 @@ pub spec fn Numbers.trips(self, call: Call, rates: Rates) -> Bool {
 }
 
 // The results in the latest slices, including the one that this time is in.
-pub spec fn Slices.numbers_at(self, time: MonotonicTime) -> Numbers {
-  numbers_from(@history, @slice_of(time) - @rates.slices + 1)
+pub spec fn Slices.counts_at(self, time: MonotonicTime) -> SpecCounts {
+  counts_from(@history, @slice_of(time) - @rates.slices + 1)
 }
 
-spec fn numbers_from(history: [Entry], first: Int) -> Numbers {
-  Numbers {
+spec fn counts_from(history: [Entry], first: Int) -> SpecCounts {
+  SpecCounts {
     calls: history.count(entry => entry.slice >= first),
     failures: history.count(entry => entry.slice >= first and entry.call.has_failed),
     slow_calls: history.count(entry => entry.slice >= first and entry.call.is_slow),
@@ -218,7 +220,9 @@ spec fn Slices.slice_of(self, time: MonotonicTime) -> Int {
 
 pub spec fn Slices.added(self) -> Int { @history.size }
 
-pub spec fn Slices.is_empty(self) -> Bool {
+// Whether it has no results, and can take its first at any time. `add` and `recent` need a time
+// that isn't before `latest`, so that has to be the earliest there is.
+pub spec fn Slices.is_new(self) -> Bool {
   @history.is_empty() and @latest == MonotonicTime.distant_past()
 }
 

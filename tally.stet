@@ -19,6 +19,8 @@ pub type Tally {
     every j in 0..i { is_in_order(@history[j], @history[i]) }
   }
 
+// Tests compare tallies to show that nothing changed. `==` can't be derived for a record with a
+// `ProofOnly` field, and `history` holds nothing at run time, so this compares just the marks.
 Tally is Equal {
   fn equals(self, other: Self) -> Bool { @marks == other.marks }
 }

@@ -54,7 +54,7 @@ pub spec fn Window.has_added(
 ) -> Bool {
   mark = Mark { number: @calls, time }
   adds_failure = call.has_failed and settings.failure_limit is not none
-  adds_slow_call = call.is_slow and settings.slow_calls is some(slow) and slow.limit is not none
+  adds_slow_call = call.is_slow and spec_slow_limit(settings) is not none
   @calls == before.calls + 1
     and @failures.history
       == (if adds_failure { before.failures.history + [mark] } else { before.failures.history })
@@ -76,10 +76,7 @@ pub spec fn Window.reaches_limit_with(
   failures = @failures.count_recent(@calls + 1, time, settings) + 1
   slow_calls = @slow_calls.count_recent(@calls + 1, time, settings) + 1
   (call.has_failed and settings.failure_limit is some(limit) and failures >= limit)
-    or (call.is_slow
-      and settings.slow_calls is some(slow)
-      and slow.limit is some(limit)
-      and slow_calls >= limit)
+    or (call.is_slow and spec_slow_limit(settings) is some(limit) and slow_calls >= limit)
 }
 
 // How many of the failures so far will still be recent after `more` results.
@@ -91,9 +88,17 @@ pub spec fn Window.is_valid_at(self, time: MonotonicTime, settings: Settings) ->
   @failures.is_valid_at(@calls, time, settings) and @slow_calls.is_valid_at(@calls, time, settings)
 }
 
-// It stores nothing for a limit that's off.
 pub spec fn Window.stores_less_than_limits(self, settings: Settings) -> Bool {
-  @failures.stored() < (settings.failure_limit else 1)
-    and @slow_calls.stored()
-      < (if settings.slow_calls is some(slow) { slow.limit else 1 } else { 1 })
+  fits_limit(@failures, settings.failure_limit)
+    and fits_limit(@slow_calls, spec_slow_limit(settings))
+}
+
+// A tally stores fewer calls than its limit, and nothing if that's off.
+spec fn fits_limit(tally: Tally, limit: Int?) -> Bool {
+  if limit is some(calls) { tally.stored() < calls } else { tally.stored() == 0 }
+}
+
+// The code calls `Settings.slow_limit`. The claims don't, so that they'd catch a slip in it.
+spec fn spec_slow_limit(settings: Settings) -> Int? {
+  if settings.slow_calls is some(slow) { slow.limit } else { none }
 }
