@@ -2,35 +2,31 @@
 // these functions.
 part of breaker
 
+// What became of a ticket. Either its call was made and had this outcome, or it was never made.
+type Usage = used(Verdict) | unused
+
 // A ticket here can be any ticket at all, even another breaker's, and times can be in any order.
-type Event =
-  | ask(MonotonicTime)
-  | record(Ticket<Verdict>, Verdict, MonotonicTime)
-  | return_unused(Ticket<Verdict>, MonotonicTime)
+type Event = ask(MonotonicTime) | hand_back(Ticket<Verdict>, Usage, MonotonicTime)
 
 // Returns the ticket that the event was given, if any.
 fn apply(edit circuit: Breaker<Verdict>, take event: Event) -> Ticket<Verdict>? {
   match take event {
     :ask(now) => circuit.ask(now) catch _ { return none }
-    :record(ticket, verdict, now) => {
-      circuit.record(ticket, verdict, now)
-      none
-    }
-    :return_unused(ticket, now) => {
-      circuit.return_unused(ticket, now)
+    :hand_back(ticket, usage, now) => {
+      _ = hand_back(edit circuit, ticket, usage, now)
       none
     }
   }
 }
 
-// Hands a ticket back in either way. With no verdict, it's unused.
+// Hands a ticket back in either way. A result that's counted is `accepted`.
 fn hand_back(
   edit circuit: Breaker<Verdict>,
   take ticket: Ticket<Verdict>,
-  verdict: Verdict?,
+  usage: Usage,
   now: MonotonicTime,
 ) -> Acceptance {
-  outcome = verdict else return circuit.return_unused(ticket, now)
+  :used(outcome) = usage else return circuit.return_unused(ticket, now)
   match circuit.record(ticket, outcome, now) {
     :counted => :accepted
     :late => :late
@@ -64,7 +60,7 @@ internal fn admits_nothing_after_expiry(
   timeout = circuit.settings.trial_timeout
   is_after_expiry = match first {
     :ask(now) => now - oldest >= timeout
-    :record(ticket, _, now) | :return_unused(ticket, now) => ticket.breaker_id == circuit.id
+    :hand_back(ticket, _, now) => ticket.breaker_id == circuit.id
       and ticket.period == circuit.period
       and now - oldest >= timeout
   }
@@ -123,7 +119,7 @@ internal fn count_trials(
 
     is_in_round = circuit.period == period and circuit.phase is :half_open(_)
     match take event {
-      :return_unused(ticket, now) => {
+      :hand_back(ticket, :unused, now) => {
         if circuit.return_unused(ticket, now) == :accepted and is_in_round { count -= 1 }
       }
       other => {
@@ -136,14 +132,14 @@ internal fn count_trials(
   count
 }
 
-// If the state changed at any point while a call was out, its result is late and changes nothing,
-// whatever the state is by then. If that change is an expiry that nothing else has found, the
-// breaker is left as it was at that expiry.
-internal fn ignores_late_result(
+// If the state changed at any point while a ticket was out, it's late and changes nothing, whether
+// it has a result or is unused, and whatever the state is by then. If that change is an expiry that
+// nothing else has found, the breaker is left as it was at that expiry.
+internal fn ignores_late_ticket(
   edit circuit: Breaker<Verdict>,
   asked_at: MonotonicTime,
   take events: List<Event>,
-  verdict: Verdict?,
+  usage: Usage,
   back_at: MonotonicTime,
 ) -> ProofOnly<Bool> {
   claim result
@@ -163,12 +159,12 @@ internal fn ignores_late_result(
 
   is_changed_by_then = circuit.state(back_at) != first_state
   spec before = circuit
-  receipt = hand_back(edit circuit, ticket, verdict, back_at)
+  acceptance = hand_back(edit circuit, ticket, usage, back_at)
   proof_only(
     if has_changed {
-      receipt == :late and identical(circuit, before)
+      acceptance == :late and identical(circuit, before)
     } else if is_changed_by_then {
-      receipt == :late and (identical(circuit, before) or circuit.has_only_expired(before))
+      acceptance == :late and (identical(circuit, before) or circuit.has_only_expired(before))
     }
   )
 }
@@ -179,7 +175,7 @@ internal fn stays_late(
   edit circuit: Breaker<Verdict>,
   take first: Ticket<Verdict>,
   take second: Ticket<Verdict>,
-  verdicts: (Verdict?, Verdict?),
+  usages: (Usage, Usage),
   times: (MonotonicTime, MonotonicTime),
   take events: List<Event>,
 ) -> Bool {
@@ -187,14 +183,14 @@ internal fn stays_late(
 
   claim result
 
-  if hand_back(edit circuit, first, verdicts.0, times.0) != :late { return true }
+  if hand_back(edit circuit, first, usages.0, times.0) != :late { return true }
   for event in take events {
     invariant circuit.id == second.breaker_id and circuit.period > second.period
 
     _ = apply(edit circuit, event)
   }
 
-  hand_back(edit circuit, second, verdicts.1, times.1) == :late
+  hand_back(edit circuit, second, usages.1, times.1) == :late
 }
 
 // Refused asks, ignored results and unused tickets can't keep anyone out, however many there are.
@@ -215,10 +211,10 @@ internal fn is_never_locked_out(
         _ = circuit.ask(asked_at) catch _ { continue }
         return true
       }
-      :record(ticket, verdict, back_at) => {
+      :hand_back(ticket, :used(verdict), back_at) => {
         if circuit.record(ticket, verdict, back_at) == :counted { return true }
       }
-      :return_unused(ticket, back_at) => circuit.return_unused(ticket, back_at)
+      :hand_back(ticket, :unused, back_at) => circuit.return_unused(ticket, back_at)
     }
   }
 
@@ -268,7 +264,7 @@ spec fn Breaker.admits_from(self, time: MonotonicTime) -> Bool {
 }
 
 // What an honest caller can do. A `hand_back` holds the position of a ticket that's still out.
-type Step = ask(MonotonicTime) | hand_back(Size, Verdict?, MonotonicTime)
+type Step = ask(MonotonicTime) | hand_back(Size, Usage, MonotonicTime)
 
 // A breaker never takes its own ticket for another's, so each result is either counted or late.
 // That holds even for trials that were admitted at the same time, whose tickets are alike.
@@ -294,11 +290,11 @@ internal fn knows_its_own_tickets(edit circuit: Breaker<Verdict>, steps: [Step])
 
     match step {
       :ask(now) => out.push(circuit.ask(now) catch _ { continue })
-      :hand_back(index, verdict, now) => {
+      :hand_back(index, usage, now) => {
         if index >= out.size { continue }
         returned = out.remove(index)
         prove if returned.period == circuit.period { circuit.could_have_issued(returned) }
-        if hand_back(edit circuit, returned, verdict, now) == :foreign { return false }
+        if hand_back(edit circuit, returned, usage, now) == :foreign { return false }
       }
     }
   }
@@ -410,7 +406,7 @@ internal fn needs_its_minimum(edit circuit: Breaker<Verdict>, take events: List<
       and circuit.slices is some(slices)
       and slices.added() <= results
 
-    if event is :record(_, _, _) { results += 1 }
+    if event is :hand_back(_, :used(_), _) { results += 1 }
     if results >= rates.min_calls { return true }
     _ = apply(edit circuit, event)
   }
@@ -459,7 +455,10 @@ internal fn closes_only_on_results(
     invariant good_results >= 0 and circuit.phase is not :closed(_)
     invariant if circuit.phase is :half_open(trials) { trials.passed <= good_results }
 
-    if event is :record(_, verdict, _) and circuit.judge(verdict) == :success { good_results += 1 }
+    if event is :hand_back(_, :used(verdict), _) and circuit.judge(verdict) == :success {
+      good_results += 1
+    }
+
     _ = apply(edit circuit, event)
     if circuit.state(circuit.latest) == :closed { return good_results >= circuit.settings.trials }
   }
@@ -479,7 +478,7 @@ internal fn remembers_only_results(
 
   spec before = circuit
   for event in take events {
-    if event is :record(_, _, _) { break }
+    if event is :hand_back(_, :used(_), _) { break }
     _ = apply(edit circuit, event)
   }
 
@@ -525,20 +524,20 @@ internal fn asks_alike(
 }
 
 // The same goes for a result or an unused ticket, if each is handed its own.
-internal fn records_alike(
+internal fn takes_back_alike(
   edit first: Breaker<Verdict>,
   edit second: Breaker<Verdict>,
   period: Size,
   issued_at: MonotonicTime,
-  verdict: Verdict?,
+  usage: Usage,
   now: MonotonicTime,
 ) -> Bool {
   proved require first.is_like(second)
 
   claim result and first.is_like(second)
 
-  hand_back(edit first, TicketFor { breaker_id: first.id, period, issued_at }, verdict, now)
-    == hand_back(edit second, TicketFor { breaker_id: second.id, period, issued_at }, verdict, now)
+  hand_back(edit first, TicketFor { breaker_id: first.id, period, issued_at }, usage, now)
+    == hand_back(edit second, TicketFor { breaker_id: second.id, period, issued_at }, usage, now)
 }
 
 spec fn Breaker.is_like(self, other: Breaker<Outcome>) -> Bool {

@@ -37,17 +37,17 @@ rejects() {
   fi
 }
 
-hand_back='circuit.record(ticket, :failure, now)'
-unused='circuit.return_unused(ticket, now)'
+record='circuit.record(ticket, :failure, now)'
+return_unused='circuit.return_unused(ticket, now)'
 
-for use in "$hand_back" "$unused"; do
+for use in "$record" "$return_unused"; do
   check "$use" || { printf '%s\n' "a proper use was rejected:" "$report"; exit 1; }
-  rejects use-after-move "$use" "$hand_back"
-  rejects use-after-move "$use" "$unused"
+  rejects use-after-move "$use" "$record"
+  rejects use-after-move "$use" "$return_unused"
 done
 
-rejects unmet-trait 'circuit.record(copy ticket, :failure, now)' "$hand_back"
-rejects private-field 'ticket = breaker.TicketFor { breaker_id: 0, period: 0, issued_at: now }' "$hand_back"
+rejects unmet-trait 'circuit.record(copy ticket, :failure, now)' "$record"
+rejects private-field 'ticket = breaker.TicketFor { breaker_id: 0, period: 0, issued_at: now }' "$record"
 
 # A ticket only fits a breaker of its own outcome type, even one with the same id.
 texts='var texts = breaker.Breaker<Str>.with_id(1, trust)'
@@ -62,21 +62,21 @@ done
 
 # Changing any one field could make a late, foreign or slow result pass for a good one.
 for change in 'breaker_id = 1' 'period = 1' 'issued_at = now'; do
-  rejects private-field "ticket.$change" "$hand_back"
+  rejects private-field "ticket.$change" "$record"
 done
 
 # So could changing the breaker behind its methods' backs.
 other='other = breaker.Breaker<breaker.Verdict>.new(judge)'
 for field in id judge settings phase slices period latest; do
-  rejects private-field "$other" "circuit.$field = other.$field" "$hand_back"
+  rejects private-field "$other" "circuit.$field = other.$field" "$record"
 done
 
 # A copy would have the same id, so its tickets would count with the original.
-rejects unmet-trait 'var twin = copy circuit' 'ticket = twin.ask(now)' "$hand_back"
+rejects unmet-trait 'var twin = copy circuit' 'ticket = twin.ask(now)' "$record"
 
 # Stet copies a value wherever that's needed, so most ways to do it don't say `copy`.
 use_twin='ticket = twins[0].ask(now)'
-rejects use-after-move 'var twins = [circuit]' "$use_twin" "$hand_back"
+rejects use-after-move 'var twins = [circuit]' "$use_twin" "$record"
 rejects unmet-trait 'var twins = [circuit; 2]' "$use_twin"
 rejects unmet-trait 'var twins = List.filled(2, circuit)' "$use_twin"
 rejects move-borrowed 'var twins = [1, 2].map(_ => circuit)' "$use_twin"
