@@ -1,6 +1,11 @@
 // Proves the rules that span many calls, for any list of events. The package's users can't call
-// these functions.
+// these functions. A rule about one call is a claim on that call, in breaker.stet.
+//
+// After the events, the sections are those of "What's proved" in README.md, in the same order. That
+// names the proof of each rule.
 part of breaker
+
+// ---- Events ----
 
 // What became of a ticket. Either its call was made and had this outcome, or it was never made.
 type Usage = used(Verdict) | unused
@@ -33,6 +38,83 @@ fn hand_back(
     :foreign => :foreign
   }
 }
+
+// ---- While it's closed ----
+
+// No valid failure limit leaves a dead service unguarded. Whatever the window holds, that many
+// failures in a row, with no time between them, open the breaker.
+internal fn opens_in_an_outage(edit circuit: Breaker<Verdict>, now: MonotonicTime) -> Bool {
+  require circuit.judge(:failure) == :failure and circuit.state(now) == :closed
+
+  claim result
+
+  limit = circuit.settings.failure_limit else return true
+  spec time = max(now, circuit.latest)
+  for done in 0..limit {
+    invariant circuit.judge(:failure) == :failure and max(now, circuit.latest) == time
+    invariant done < limit
+      and circuit.phase is :closed(window)
+      and window.failures_after(limit - done, time, circuit.settings) >= done
+
+    ticket = circuit.ask(now) catch _ { return false }
+    circuit.record(ticket, :failure, now)
+    if circuit.phase is :open(_) { return true }
+  }
+
+  false
+}
+
+// No valid failure percentage leaves a dead service unguarded. Once no recent call has succeeded,
+// `min_calls` failures in a row, with no time between them, open the breaker.
+internal fn rate_opens_in_an_outage(edit circuit: Breaker<Verdict>, now: MonotonicTime) -> Bool {
+  require circuit.judge(:failure) == :failure and circuit.state(now) == :closed
+
+  claim result
+
+  rates = circuit.settings.rates else return true
+  first = circuit.recent(now) else return false
+  if rates.failure_percent is none or first.failures != first.calls { return true }
+  spec time = max(now, circuit.latest)
+  for done in 0..rates.min_calls {
+    invariant circuit.judge(:failure) == :failure and max(now, circuit.latest) == time
+    invariant done < rates.min_calls
+      and circuit.phase is :closed(_)
+      and circuit.slices is some(slices)
+      and slices.counts_at(time).failures == slices.counts_at(time).calls
+      and slices.counts_at(time).calls >= done
+
+    ticket = circuit.ask(now) catch _ { return false }
+    circuit.record(ticket, :failure, now)
+    if circuit.phase is :open(_) { return true }
+  }
+
+  false
+}
+
+// Rates never cut off a service on too little evidence. With the counts off, it takes `min_calls`
+// results to open a breaker that has had none, whatever they are.
+internal fn needs_its_minimum(edit circuit: Breaker<Verdict>, take events: List<Event>) -> Bool {
+  proved require circuit.is_new(circuit.settings)
+  require circuit.settings.failure_limit is none and circuit.settings.slow_limit() is none
+
+  claim result
+
+  rates = circuit.settings.rates else return false
+  var results = 0
+  for event in take events {
+    invariant circuit.phase is :closed(_)
+      and circuit.slices is some(slices)
+      and slices.added() <= results
+
+    if event is :hand_back(_, :used(_), _) { results += 1 }
+    if results >= rates.min_calls { return true }
+    _ = apply(edit circuit, event)
+  }
+
+  circuit.state(circuit.latest) == :closed
+}
+
+// ---- Once it has opened ----
 
 // Once the breaker has opened, it admits nothing until a whole cool-down has passed.
 internal fn admits_nothing_while_open(
@@ -132,65 +214,29 @@ internal fn count_trials(
   count
 }
 
-// If the state changed at any point while a ticket was out, it's late and changes nothing, whether
-// it has a result or is unused, and whatever the state is by then. If that change is an expiry that
-// nothing else has found, the breaker is left as it was at that expiry.
-internal fn ignores_late_ticket(
+// Calls that nobody made can't close a breaker. Once it has opened, that takes `trials` good
+// results, however many tickets come back unused.
+internal fn closes_only_on_results(
   edit circuit: Breaker<Verdict>,
-  asked_at: MonotonicTime,
-  take events: List<Event>,
-  usage: Usage,
-  back_at: MonotonicTime,
-) -> ProofOnly<Bool> {
-  claim result
-
-  ticket = circuit.ask(asked_at) catch _ { return proof_only(true) }
-  first_state = circuit.state(asked_at)
-  var has_changed = false
-  for event in take events {
-    invariant circuit.id == ticket.breaker_id and circuit.period >= ticket.period
-    invariant if circuit.period == ticket.period {
-      not has_changed and circuit.state(circuit.latest) == first_state
-    }
-
-    _ = apply(edit circuit, event)
-    if circuit.state(circuit.latest) != first_state { has_changed = true }
-  }
-
-  is_changed_by_then = circuit.state(back_at) != first_state
-  spec before = circuit
-  acceptance = hand_back(edit circuit, ticket, usage, back_at)
-  proof_only(
-    if has_changed {
-      acceptance == :late and identical(circuit, before)
-    } else if is_changed_by_then {
-      acceptance == :late and (identical(circuit, before) or circuit.has_only_expired(before))
-    }
-  )
-}
-
-// Once one ticket has been late, so is every other from that period or an earlier one, whatever
-// time it's handed back with.
-internal fn stays_late(
-  edit circuit: Breaker<Verdict>,
-  take first: Ticket<Verdict>,
-  take second: Ticket<Verdict>,
-  usages: (Usage, Usage),
-  times: (MonotonicTime, MonotonicTime),
   take events: List<Event>,
 ) -> Bool {
-  require second.breaker_id == circuit.id and second.period <= first.period <= circuit.period
-
   claim result
 
-  if hand_back(edit circuit, first, usages.0, times.0) != :late { return true }
+  if circuit.phase is not :open(_) { return true }
+  var good_results = 0
   for event in take events {
-    invariant circuit.id == second.breaker_id and circuit.period > second.period
+    invariant good_results >= 0 and circuit.phase is not :closed(_)
+    invariant if circuit.phase is :half_open(trials) { trials.passed <= good_results }
+
+    if event is :hand_back(_, :used(verdict), _) and circuit.judge(verdict) == :success {
+      good_results += 1
+    }
 
     _ = apply(edit circuit, event)
+    if circuit.state(circuit.latest) == :closed { return good_results >= circuit.settings.trials }
   }
 
-  hand_back(edit circuit, second, usages.1, times.1) == :late
+  true
 }
 
 // Refused asks, ignored results and unused tickets can't keep anyone out, however many there are.
@@ -263,6 +309,69 @@ spec fn Breaker.admits_from(self, time: MonotonicTime) -> Bool {
   }
 }
 
+// ---- Tickets ----
+
+// If the state changed at any point while a ticket was out, it's late and changes nothing, whether
+// it has a result or is unused, and whatever the state is by then. If that change is an expiry that
+// nothing else has found, the breaker is left as it was at that expiry.
+internal fn ignores_late_ticket(
+  edit circuit: Breaker<Verdict>,
+  asked_at: MonotonicTime,
+  take events: List<Event>,
+  usage: Usage,
+  back_at: MonotonicTime,
+) -> ProofOnly<Bool> {
+  claim result
+
+  ticket = circuit.ask(asked_at) catch _ { return proof_only(true) }
+  first_state = circuit.state(asked_at)
+  var has_changed = false
+  for event in take events {
+    invariant circuit.id == ticket.breaker_id and circuit.period >= ticket.period
+    invariant if circuit.period == ticket.period {
+      not has_changed and circuit.state(circuit.latest) == first_state
+    }
+
+    _ = apply(edit circuit, event)
+    if circuit.state(circuit.latest) != first_state { has_changed = true }
+  }
+
+  is_changed_by_then = circuit.state(back_at) != first_state
+  spec before = circuit
+  acceptance = hand_back(edit circuit, ticket, usage, back_at)
+  proof_only(
+    if has_changed {
+      acceptance == :late and identical(circuit, before)
+    } else if is_changed_by_then {
+      acceptance == :late and (identical(circuit, before) or circuit.has_only_expired(before))
+    }
+  )
+}
+
+// Once one ticket has been late, so is every other from that period or an earlier one, whatever
+// time it's handed back with.
+internal fn stays_late(
+  edit circuit: Breaker<Verdict>,
+  take first: Ticket<Verdict>,
+  take second: Ticket<Verdict>,
+  usages: (Usage, Usage),
+  times: (MonotonicTime, MonotonicTime),
+  take events: List<Event>,
+) -> Bool {
+  require second.breaker_id == circuit.id and second.period <= first.period <= circuit.period
+
+  claim result
+
+  if hand_back(edit circuit, first, usages.0, times.0) != :late { return true }
+  for event in take events {
+    invariant circuit.id == second.breaker_id and circuit.period > second.period
+
+    _ = apply(edit circuit, event)
+  }
+
+  hand_back(edit circuit, second, usages.1, times.1) == :late
+}
+
 // What an honest caller can do. A `hand_back` holds the position of a ticket that's still out.
 type Step = ask(MonotonicTime) | hand_back(Size, Usage, MonotonicTime)
 
@@ -302,28 +411,43 @@ internal fn knows_its_own_tickets(edit circuit: Breaker<Verdict>, steps: [Step])
   true
 }
 
-// No valid failure limit leaves a dead service unguarded. Whatever the window holds, that many
-// failures in a row, with no time between them, open the breaker.
-internal fn opens_in_an_outage(edit circuit: Breaker<Verdict>, now: MonotonicTime) -> Bool {
-  require circuit.judge(:failure) == :failure and circuit.state(now) == :closed
+// Calls that nobody made can't open a breaker, or make it forget a failure. Until a result comes, a
+// closed breaker keeps the same window and slices.
+internal fn remembers_only_results(
+  edit circuit: Breaker<Verdict>,
+  take events: List<Event>,
+) -> ProofOnly<Bool> {
+  require circuit.state(circuit.latest) == :closed
 
   claim result
 
-  limit = circuit.settings.failure_limit else return true
-  spec time = max(now, circuit.latest)
-  for done in 0..limit {
-    invariant circuit.judge(:failure) == :failure and max(now, circuit.latest) == time
-    invariant done < limit
-      and circuit.phase is :closed(window)
-      and window.failures_after(limit - done, time, circuit.settings) >= done
-
-    ticket = circuit.ask(now) catch _ { return false }
-    circuit.record(ticket, :failure, now)
-    if circuit.phase is :open(_) { return true }
+  spec before = circuit
+  for event in take events {
+    if event is :hand_back(_, :used(_), _) { break }
+    _ = apply(edit circuit, event)
   }
 
-  false
+  proof_only(identical(circuit, Breaker { ..before, latest: circuit.latest }))
 }
+
+// An unused ticket holds nobody up. The next caller is admitted at once, and if no other trial is
+// out, only that caller's own timeout can end the round.
+internal fn passes_its_place_on(
+  edit circuit: Breaker<Verdict>,
+  take unused: Ticket<Verdict>,
+  now: MonotonicTime,
+  later: MonotonicTime,
+) -> Bool {
+  claim result
+
+  is_only_trial = circuit.phase is :half_open(trials) and trials.pending.size == 1
+  if circuit.return_unused(unused, now) != :accepted { return true }
+  next = circuit.ask(now) catch _ { return false }
+  if not is_only_trial or later - next.issued_at >= circuit.settings.trial_timeout { return true }
+  circuit.state(later) == :half_open
+}
+
+// ---- Readings ----
 
 // A rate decides by the numbers that can be read just after the result, which are those from just
 // before it, with that result added. Only a count that's on can open it otherwise.
@@ -391,116 +515,7 @@ internal fn keeps_reading_until_closed(
   true
 }
 
-// Rates never cut off a service on too little evidence. With the counts off, it takes `min_calls`
-// results to open a breaker that has had none, whatever they are.
-internal fn needs_its_minimum(edit circuit: Breaker<Verdict>, take events: List<Event>) -> Bool {
-  proved require circuit.is_new(circuit.settings)
-  require circuit.settings.failure_limit is none and circuit.settings.slow_limit() is none
-
-  claim result
-
-  rates = circuit.settings.rates else return false
-  var results = 0
-  for event in take events {
-    invariant circuit.phase is :closed(_)
-      and circuit.slices is some(slices)
-      and slices.added() <= results
-
-    if event is :hand_back(_, :used(_), _) { results += 1 }
-    if results >= rates.min_calls { return true }
-    _ = apply(edit circuit, event)
-  }
-
-  circuit.state(circuit.latest) == :closed
-}
-
-// No valid failure percentage leaves a dead service unguarded. Once no recent call has succeeded,
-// `min_calls` failures in a row, with no time between them, open the breaker.
-internal fn rate_opens_in_an_outage(edit circuit: Breaker<Verdict>, now: MonotonicTime) -> Bool {
-  require circuit.judge(:failure) == :failure and circuit.state(now) == :closed
-
-  claim result
-
-  rates = circuit.settings.rates else return true
-  first = circuit.recent(now) else return false
-  if rates.failure_percent is none or first.failures != first.calls { return true }
-  spec time = max(now, circuit.latest)
-  for done in 0..rates.min_calls {
-    invariant circuit.judge(:failure) == :failure and max(now, circuit.latest) == time
-    invariant done < rates.min_calls
-      and circuit.phase is :closed(_)
-      and circuit.slices is some(slices)
-      and slices.counts_at(time).failures == slices.counts_at(time).calls
-      and slices.counts_at(time).calls >= done
-
-    ticket = circuit.ask(now) catch _ { return false }
-    circuit.record(ticket, :failure, now)
-    if circuit.phase is :open(_) { return true }
-  }
-
-  false
-}
-
-// Calls that nobody made can't close a breaker. Once it has opened, that takes `trials` good
-// results, however many tickets come back unused.
-internal fn closes_only_on_results(
-  edit circuit: Breaker<Verdict>,
-  take events: List<Event>,
-) -> Bool {
-  claim result
-
-  if circuit.phase is not :open(_) { return true }
-  var good_results = 0
-  for event in take events {
-    invariant good_results >= 0 and circuit.phase is not :closed(_)
-    invariant if circuit.phase is :half_open(trials) { trials.passed <= good_results }
-
-    if event is :hand_back(_, :used(verdict), _) and circuit.judge(verdict) == :success {
-      good_results += 1
-    }
-
-    _ = apply(edit circuit, event)
-    if circuit.state(circuit.latest) == :closed { return good_results >= circuit.settings.trials }
-  }
-
-  true
-}
-
-// Nor can they open one, or make it forget a failure. Until a result comes, a closed breaker keeps
-// the same window and slices.
-internal fn remembers_only_results(
-  edit circuit: Breaker<Verdict>,
-  take events: List<Event>,
-) -> ProofOnly<Bool> {
-  require circuit.state(circuit.latest) == :closed
-
-  claim result
-
-  spec before = circuit
-  for event in take events {
-    if event is :hand_back(_, :used(_), _) { break }
-    _ = apply(edit circuit, event)
-  }
-
-  proof_only(identical(circuit, Breaker { ..before, latest: circuit.latest }))
-}
-
-// An unused ticket holds nobody up. The next caller is admitted at once, and if no other trial is
-// out, only that caller's own timeout can end the round.
-internal fn passes_its_place_on(
-  edit circuit: Breaker<Verdict>,
-  take unused: Ticket<Verdict>,
-  now: MonotonicTime,
-  later: MonotonicTime,
-) -> Bool {
-  claim result
-
-  is_only_trial = circuit.phase is :half_open(trials) and trials.pending.size == 1
-  if circuit.return_unused(unused, now) != :accepted { return true }
-  next = circuit.ask(now) catch _ { return false }
-  if not is_only_trial or later - next.issued_at >= circuit.settings.trial_timeout { return true }
-  circuit.state(later) == :half_open
-}
+// ---- Ids ----
 
 // An id only says whose ticket it is. Two breakers that are alike but for their ids have the same
 // state, give the same answer to an `ask`, and are then still alike.
