@@ -1,16 +1,10 @@
-import breaker { Breaker, Settings, snapshot }
-import ./helpers { at, make_calls, new_breaker }
+import breaker { Settings, snapshot }
+import ./helpers { at, make_calls, new_breaker, opened }
 
-// Returns a breaker that's ready for trials at 10s.
-fn opened(trials: Int = 2) -> Breaker<Int> {
-  var circuit =
-    new_breaker(Settings { failure_limit: 1, cool_down: 10s, trials, trial_timeout: 5s })
-  make_calls(edit circuit, [500])
-  circuit
-}
+const settings = Settings { failure_limit: 1, cool_down: 10s, trials: 2, trial_timeout: 5s }
 
 test "an abandoned trial reopens the breaker at the moment that it expires" {
-  var circuit = opened()
+  var circuit = opened(settings)
   _ = circuit.ask(at(10s))
   expect circuit.state(at(15s - 1us)) == :half_open
   expect circuit.state(at(15s)) == :open
@@ -18,7 +12,7 @@ test "an abandoned trial reopens the breaker at the moment that it expires" {
 }
 
 test "a quiet spell can cover both the expiry and the cool-down" {
-  var circuit = opened()
+  var circuit = opened(settings)
   _ = circuit.ask(at(10s))
   expect circuit.state(at(25s)) == :half_open
   make_calls(edit circuit, [200, 200], 25s)
@@ -26,9 +20,7 @@ test "a quiet spell can cover both the expiry and the cool-down" {
 }
 
 test "with no cool-down, the ask that finds an expiry begins the next round" {
-  var circuit =
-    new_breaker(Settings { failure_limit: 1, cool_down: 0s, trials: 1, trial_timeout: 5s })
-  make_calls(edit circuit, [500])
+  var circuit = opened(Settings { ..settings, cool_down: 0s, trials: 1 })
   first = circuit.ask(at(0s))
   expect circuit.ask(at(4s)) fails :trials_taken
   second = circuit.ask(at(5s))
@@ -39,7 +31,7 @@ test "with no cool-down, the ask that finds an expiry begins the next round" {
 }
 
 test "once a trial has expired, its whole round is late, though nobody has asked since" {
-  var circuit = opened()
+  var circuit = opened(settings)
   first = circuit.ask(at(10s))
   second = circuit.ask(at(14s))
 
@@ -53,7 +45,7 @@ test "once a trial has expired, its whole round is late, though nobody has asked
 }
 
 test "once a result has found a trial expired, one with an earlier time can't undo that" {
-  var circuit = opened(trials: 3)
+  var circuit = opened(Settings { ..settings, trials: 3 })
   first = circuit.ask(at(10s))
   second = circuit.ask(at(14s))
   expect circuit.state(at(15s)) == :open
@@ -65,8 +57,7 @@ test "once a result has found a trial expired, one with an earlier time can't un
 }
 
 test "neither a look at the state nor an older period's result makes a trial expire" {
-  var circuit =
-    new_breaker(Settings { failure_limit: 1, cool_down: 10s, trials: 1, trial_timeout: 5s })
+  var circuit = new_breaker(Settings { ..settings, trials: 1 })
   straggler = circuit.ask(at(0s))
   make_calls(edit circuit, [500])
   trial = circuit.ask(at(10s))
@@ -79,7 +70,7 @@ test "neither a look at the state nor an older period's result makes a trial exp
 }
 
 test "each trial has its own time to come back" {
-  var circuit = opened()
+  var circuit = opened(settings)
   first = circuit.ask(at(10s))
   second = circuit.ask(at(14s))
   expect circuit.record(first, 200, at(15s - 1us)) == :counted
@@ -88,7 +79,7 @@ test "each trial has its own time to come back" {
 }
 
 test "a round waits for as long as it takes its next trial to be asked for" {
-  var circuit = opened()
+  var circuit = opened(settings)
   make_calls(edit circuit, [200], 10s)
   make_calls(edit circuit, [200], 100h)
   expect circuit.state(at(100h)) == :closed

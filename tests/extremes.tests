@@ -1,5 +1,5 @@
 import breaker { Rates, Settings, SlowCalls }
-import ./helpers { at, counts, make_calls, new_breaker }
+import ./helpers { at, counts, make_calls, new_breaker, opened }
 
 const end_of_time = MonotonicTime.distant_future()
 const longest = end_of_time - MonotonicTime.distant_past()
@@ -11,8 +11,7 @@ test "a cool-down that would end after the last possible time isn't cut short" {
 }
 
 test "a trial that would expire after the last possible time still counts" {
-  var circuit = new_breaker(Settings { failure_limit: 1, trials: 1 })
-  make_calls(edit circuit, [500])
+  var circuit = opened(Settings { failure_limit: 1, trials: 1 })
   make_calls(edit circuit, [200], longest)
   expect circuit.state(end_of_time) == :closed
 }

@@ -1,13 +1,12 @@
 import breaker { Breaker, Settings, Ticket, snapshot }
 import random
-import ./helpers { at, judge, make_calls, new_breaker, small_settings }
+import ./helpers { at, judge, make_calls, new_breaker, opened, small_settings }
 
 const settings = Settings { failure_limit: 1, cool_down: 10s, trials: 1, trial_timeout: 5s }
 
 // Returns a breaker that opened at 0s, and the ticket for its only trial, from 10s.
 fn on_trial() -> (Breaker<Int>, Ticket<Int>) {
-  var circuit = new_breaker(settings)
-  make_calls(edit circuit, [500])
+  var circuit = opened(settings)
   trial = circuit.ask(at(10s))
   (circuit, trial)
 }
@@ -92,9 +91,7 @@ test "a ticket from a breaker with another id changes nothing" {
 }
 
 test "even with the same id, a trial that was never admitted doesn't count" {
-  var ours = with_id(1), theirs = with_id(1)
-  make_calls(edit ours, [500])
-  make_calls(edit theirs, [500])
+  var ours = opened(settings, id: 1), theirs = opened(settings, id: 1)
   _ = ours.ask(at(10s))
   before = snapshot(ours)
   expect ours.record(theirs.ask(at(11s)), each(200, 500), at(12s)) == :foreign
@@ -102,9 +99,7 @@ test "even with the same id, a trial that was never admitted doesn't count" {
 }
 
 test "even with the same id, a trial that was never admitted frees no place" {
-  var ours = with_id(1), theirs = with_id(1)
-  make_calls(edit ours, [500])
-  make_calls(edit theirs, [500])
+  var ours = opened(settings, id: 1), theirs = opened(settings, id: 1)
   _ = ours.ask(at(10s))
   before = snapshot(ours)
   expect ours.return_unused(theirs.ask(at(11s)), at(12s)) == :foreign
@@ -112,12 +107,10 @@ test "even with the same id, a trial that was never admitted frees no place" {
 }
 
 test "even with the same id, no ticket changes an open breaker" {
-  var ours = with_id(1), theirs = with_id(1)
+  var ours = opened(settings, id: 1), theirs = opened(settings, id: 1)
 
   // This brings both to their third change of state, which opens ours and closes theirs.
-  make_calls(edit ours, [500])
   make_calls(edit ours, [500], 10s)
-  make_calls(edit theirs, [500])
   make_calls(edit theirs, [200], 10s)
   before = snapshot(ours)
   expect ours.record(theirs.ask(at(11s)), each(200, 500), at(12s)) == :foreign

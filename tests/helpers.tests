@@ -21,10 +21,20 @@ pub fn make_call(edit circuit: Breaker<Int>, status: Int, start: Duration, end: 
 
 // Makes a call for each status, one after another, which takes no time.
 pub fn make_calls(edit circuit: Breaker<Int>, statuses: [Int], elapsed: Duration = 0s) {
-  for status in statuses {
-    ticket = circuit.ask(at(elapsed))
-    expect circuit.record(ticket, status, at(elapsed)) == :counted
+  for status in statuses { make_call(edit circuit, status, elapsed, elapsed) }
+}
+
+// Returns a breaker that opened at 0s, by reaching its failure limit. With no id, it draws one.
+pub fn opened(settings: Settings, id: Int? = none) -> Breaker<Int> {
+  limit = settings.failure_limit else panic("these settings have no failure limit")
+  var circuit = if id is some(given) {
+    Breaker<Int>.with_id(given, judge, settings)
+  } else {
+    new_breaker(settings)
   }
+
+  make_calls(edit circuit, List.filled(limit, 500))
+  circuit
 }
 
 // Small settings make ties and changes of state common.

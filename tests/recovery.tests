@@ -1,17 +1,10 @@
-import breaker { Breaker, Refusal, Settings, snapshot }
-import ./helpers { at, make_calls, new_breaker }
+import breaker { Refusal, Settings, snapshot }
+import ./helpers { at, make_calls, new_breaker, opened }
 
 const settings = Settings { failure_limit: 2, cool_down: 10s, trials: 2 }
 
-// Returns a breaker that opened at 0s.
-fn opened() -> Breaker<Int> {
-  var circuit = new_breaker(settings)
-  make_calls(edit circuit, [500, 500])
-  circuit
-}
-
 test "nothing is admitted until the cool-down is over" {
-  var circuit = opened()
+  var circuit = opened(settings)
   expect circuit.ask(at(4s)) fails :open(6s)
   expect circuit.ask(at(10s - 1us)) fails :open(1us)
   expect circuit.state(at(10s)) == :half_open
@@ -19,7 +12,7 @@ test "nothing is admitted until the cool-down is over" {
 }
 
 test "it closes once every trial has passed, and forgets the old failures" {
-  var circuit = opened()
+  var circuit = opened(settings)
   make_calls(edit circuit, [200], 10s)
   expect circuit.state(at(10s)) == :half_open
   make_calls(edit circuit, [200, 500], 11s)
@@ -27,7 +20,7 @@ test "it closes once every trial has passed, and forgets the old failures" {
 }
 
 test "a trial that has passed doesn't make room for another" {
-  var circuit = opened()
+  var circuit = opened(settings)
   first = circuit.ask(at(10s))
   second = circuit.ask(at(11s))
   expect circuit.ask(at(11s)) fails :trials_taken
@@ -38,7 +31,7 @@ test "a trial that has passed doesn't make room for another" {
 }
 
 test "a trial that fails starts a whole new cool-down" {
-  var circuit = opened()
+  var circuit = opened(settings)
   make_calls(edit circuit, [200, 500], 12s)
   expect circuit.ask(at(12s)) fails :open(10s)
 }
@@ -54,7 +47,7 @@ test "a result from before the breaker opened is late, even after it has closed 
 }
 
 test "a trial from one round doesn't count in the next" {
-  var circuit = opened()
+  var circuit = opened(settings)
   straggler = circuit.ask(at(10s))
   make_calls(edit circuit, [500], 10s)
   make_calls(edit circuit, [200], 20s)
@@ -71,16 +64,14 @@ test "a time that goes backward doesn't shorten the cool-down" {
 }
 
 test "a refused ask moves the time forward, so an earlier one has no longer to wait" {
-  var circuit = new_breaker(Settings { failure_limit: 1 })
-  make_calls(edit circuit, [500])
+  var circuit = opened(Settings { failure_limit: 1 })
   expect circuit.ask(at(20s)) fails :open(10s)
   expect circuit.ask(at(5s)) fails :open(10s)
   expect circuit.ask(at(30s)) succeeds
 }
 
 test "with no cool-down, trials begin at once" {
-  var circuit = new_breaker(Settings { ..settings, cool_down: 0s })
-  make_calls(edit circuit, [500, 500])
+  var circuit = opened(Settings { ..settings, cool_down: 0s })
   expect circuit.state(at(0s)) == :half_open
 }
 

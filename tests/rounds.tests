@@ -2,13 +2,12 @@
 
 import breaker { Breaker, Settings, Ticket }
 import random
-import ./helpers { at, make_calls, new_breaker, small_settings }
+import ./helpers { at, make_calls, new_breaker, opened, small_settings }
 
 const settings = Settings { failure_limit: 1, cool_down: 1s }
 
 test "trials from earlier rounds hold no place, and free none" {
-  var circuit = new_breaker(settings), hung = List<Ticket<Int>>()
-  make_calls(edit circuit, [500])
+  var circuit = opened(settings), hung = List<Ticket<Int>>()
   for elapsed in [1s, 2s] {
     for _ in 0..2 { hung.push(circuit.ask(at(elapsed))) }
     make_calls(edit circuit, [500], elapsed)

@@ -1,7 +1,16 @@
 import breaker { Breaker, InvalidSetting, Rates, Settings, SlowCalls, snapshot }
-import ./helpers { at, judge, make_calls, new_breaker }
+import ./helpers { at, judge, make_calls }
 
-test "the default settings are valid" { _ = new_breaker(Settings {}) }
+// `new` and `with_id` have to treat settings alike, so a test that calls this runs with each.
+fn make_either_way(settings: Settings) -> Breaker<Int> {
+  if each(true, false) {
+    Breaker<Int>.new(judge, settings)
+  } else {
+    Breaker<Int>.with_id(7, judge, settings)
+  }
+}
+
+test "the default settings are valid" { _ = make_either_way(Settings {}) }
 
 test "the defaults are those in the README" {
   documented = Settings {
@@ -23,7 +32,7 @@ test "the defaults are those in the README" {
 }
 
 test "the smallest settings are accepted, and work" {
-  var circuit = new_breaker(Settings {
+  var circuit = make_either_way(Settings {
     window: 1,
     max_age: 1us,
     failure_limit: 1,
@@ -40,33 +49,33 @@ test "the smallest settings are accepted, and work" {
 }
 
 test "a failure limit has to be one that the window can reach" {
-  expect new_breaker(Settings { window: each(0, -1) }) fails :window
-  expect new_breaker(Settings { window: 5, failure_limit: each(0, 6) }) fails :failure_limit
+  expect make_either_way(Settings { window: each(0, -1) }) fails :window
+  expect make_either_way(Settings { window: 5, failure_limit: each(0, 6) }) fails :failure_limit
 }
 
 test "a result has to be recent for some time" {
-  expect new_breaker(Settings { max_age: each(0s, -1s) }) fails :max_age
+  expect make_either_way(Settings { max_age: each(0s, -1s) }) fails :max_age
 }
 
 test "a slow call has to take some time" {
   slow_calls = SlowCalls { duration: each(0s, -1s), limit: 1 }
-  expect new_breaker(Settings { slow_calls }) fails :slow_duration
+  expect make_either_way(Settings { slow_calls }) fails :slow_duration
 }
 
 test "a limit on slow calls has to be one that the window can reach" {
   slow_calls = SlowCalls { duration: 1s, limit: each(0, 21) }
-  expect new_breaker(Settings { window: 20, slow_calls }) fails :slow_limit
+  expect make_either_way(Settings { window: 20, slow_calls }) fails :slow_limit
 }
 
 test "a limit that's off doesn't have to fit the window" {
   slow_calls = SlowCalls { duration: 1s, limit: 1 }
-  expect new_breaker(Settings { window: 1, failure_limit: none, slow_calls }) succeeds
+  expect make_either_way(Settings { window: 1, failure_limit: none, slow_calls }) succeeds
 }
 
 test "a limit can be given as any whole number, as it could before it was optional" {
   limit: u8 = 3
   slow_calls = SlowCalls { duration: 1s, limit }
-  expect new_breaker(Settings { failure_limit: limit, slow_calls }) succeeds
+  expect make_either_way(Settings { failure_limit: limit, slow_calls }) succeeds
 }
 
 test "at least one limit has to be on" {
@@ -91,15 +100,6 @@ test "any one limit is enough" {
       Settings { ..all_off, rates: Rates { ..rates, slow_percent: 100 } },
     )
   ) succeeds
-}
-
-// Makes a breaker in each of the two ways.
-fn make_either_way(settings: Settings) -> Breaker<Int> {
-  if each(true, false) {
-    Breaker<Int>.new(judge, settings)
-  } else {
-    Breaker<Int>.with_id(7, judge, settings)
-  }
 }
 
 test "a slice has to take some time" {
@@ -134,12 +134,12 @@ test "a slow percentage needs a slow duration" {
 }
 
 test "recovery needs a trial, and a cool-down that isn't negative" {
-  expect new_breaker(Settings { trials: each(0, -1) }) fails :trials
-  expect new_breaker(Settings { cool_down: -1us }) fails :cool_down
+  expect make_either_way(Settings { trials: each(0, -1) }) fails :trials
+  expect make_either_way(Settings { cool_down: -1us }) fails :cool_down
 }
 
 test "a trial needs some time to come back" {
-  expect new_breaker(Settings { trial_timeout: each(0s, -1s) }) fails :trial_timeout
+  expect make_either_way(Settings { trial_timeout: each(0s, -1s) }) fails :trial_timeout
 }
 
 test "a window that's too narrow for the default failure limit is refused for that limit" {

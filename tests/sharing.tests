@@ -1,7 +1,7 @@
 import breaker { Breaker, Rates, Receipt, Refusal, Settings, Ticket }
 import cores
 import tasks
-import ./helpers { at, counts, make_calls, new_breaker }
+import ./helpers { at, counts, make_calls, new_breaker, opened }
 
 locked port Circuit = Breaker<Int> { ask, record, return_unused, state, recent }
 
@@ -67,8 +67,7 @@ test "cores that record and read together see whole results, and none after a ra
 }
 
 test "cores that rush in after the cool-down get just the allowed trials" {
-  var circuit = new_breaker(settings)
-  make_calls(edit circuit, [500, 500])
+  var circuit = opened(settings)
   with Circuit = take circuit {
     admitted = simulate(only: [], () => cores.map([10s, 11s, 12s, 13s, 14s, 15s], elapsed => {
       _ = Circuit.ask(at(elapsed)) catch :trials_taken { return false }
@@ -93,8 +92,7 @@ fn wait_for_ticket(now: MonotonicTime) -> Ticket<Int> {
 }
 
 test "cores pass unused places on, and it closes only on the calls that were made" {
-  var circuit = new_breaker(settings)
-  make_calls(edit circuit, [500, 500])
+  var circuit = opened(settings)
   with Circuit = take circuit {
     makes_call = [false, false, false, false, true, false, true, true]
     _ = simulate(only: [], () => cores.map(makes_call, is_used => {
@@ -115,8 +113,7 @@ test "cores pass unused places on, and it closes only on the calls that were mad
 }
 
 test "one bad trial reopens the breaker, however it races with the good ones" {
-  var circuit = new_breaker(settings)
-  make_calls(edit circuit, [500, 500])
+  var circuit = opened(settings)
   with Circuit = take circuit {
     receipts =
       simulate(only: [], () => cores.map([200, 500, 200], status => try_call(status, at(10s))))
@@ -126,8 +123,7 @@ test "one bad trial reopens the breaker, however it races with the good ones" {
 }
 
 test "a trial that comes back just in time races with one that finds it expired" {
-  var circuit = new_breaker(Settings { ..settings, trial_timeout: 5s })
-  make_calls(edit circuit, [500, 500])
+  var circuit = opened(Settings { ..settings, trial_timeout: 5s })
   with Circuit = take circuit {
     // Each core has a time to ask at, and then one to hand its ticket back at.
     receipts = simulate(only: [], () => cores.map([(10s, 14s), (14s, 15s)], ((start, end)) => {

@@ -1,5 +1,5 @@
 import breaker { Settings, SlowCalls, State }
-import ./helpers { at, make_call, make_calls, new_breaker }
+import ./helpers { at, make_call, make_calls, new_breaker, opened }
 
 const settings = Settings {
   window: 3,
@@ -50,8 +50,7 @@ test "a slow failure counts toward both limits" {
 }
 
 test "a slow trial reopens the breaker" {
-  var circuit = new_breaker(settings)
-  make_calls(edit circuit, [500, 500])
+  var circuit = opened(settings)
   make_call(edit circuit, 200, 10s, 12s)
   expect circuit.ask(at(12s)) fails :open(10s)
 }

@@ -1,5 +1,5 @@
 import breaker { Breaker, Rates, Settings, SlowCalls, Verdict, snapshot }
-import ./helpers { at, counts, make_calls, new_breaker }
+import ./helpers { at, counts, make_calls, new_breaker, opened }
 
 const settings = Settings {
   window: 2,
@@ -11,13 +11,6 @@ const settings = Settings {
 
 const with_slow_calls = Settings { ..settings, slow_calls: SlowCalls { duration: 2s, limit: 1 } }
 const with_one_trial = Settings { ..settings, trials: 1 }
-
-// Returns a breaker that opened at 0s.
-fn opened(chosen: Settings = settings) -> Breaker<Int> {
-  var circuit = new_breaker(chosen)
-  make_calls(edit circuit, [500, 500])
-  circuit
-}
 
 test "an unused ticket isn't slow, and takes no room in the window" {
   var circuit = new_breaker(with_slow_calls)
@@ -38,7 +31,7 @@ test "an unused ticket isn't read, and doesn't start the slices" {
 }
 
 test "an unused trial frees one place at once, and closing still takes every trial" {
-  var circuit = opened()
+  var circuit = opened(settings)
   first = circuit.ask(at(10s))
   second = circuit.ask(at(10s))
   expect circuit.ask(at(10s)) fails :trials_taken
@@ -52,7 +45,7 @@ test "an unused trial frees one place at once, and closing still takes every tri
 }
 
 test "with no trial out, the round waits, and keeps those that have passed" {
-  var circuit = opened()
+  var circuit = opened(settings)
   first = circuit.ask(at(10s))
   second = circuit.ask(at(10s))
   circuit.record(first, 200, at(11s))
@@ -95,7 +88,7 @@ test "a place can be passed on any number of times" {
 }
 
 test "the trial that's still out keeps its own expiry" {
-  var circuit = opened()
+  var circuit = opened(settings)
   first = circuit.ask(at(10s))
   second = circuit.ask(at(12s))
   (unused, expiry) = if each(true, false) { (first, 17s) } else { (second, 15s) }
@@ -126,7 +119,7 @@ test "an unused ticket that's late doesn't move the time" {
 }
 
 test "once a trial has expired, handing a ticket back only makes that final" {
-  var circuit = opened()
+  var circuit = opened(settings)
   first = circuit.ask(at(10s))
   second = circuit.ask(at(14s))
   (finder, other) = if each(true, false) { (first, second) } else { (second, first) }
@@ -159,8 +152,7 @@ test "another breaker's unused ticket frees no place" {
 }
 
 test "by default, a dropped trial costs 90 seconds of refusals, and an unused one none" {
-  var circuit = new_breaker(Settings {})
-  make_calls(edit circuit, List.filled(10, 500))
+  var circuit = opened(Settings {})
   ticket = circuit.ask(at(30s))
   make_calls(edit circuit, [200, 200], 30s)
   if each(true, false) {
