@@ -4,7 +4,8 @@ import breaker {
   Acceptance, Breaker, Counts, Receipt, Refusal, Settings, State, Ticket, TicketFor, Verdict,
 }
 import random
-import ./helpers { at, small_settings }
+import ./generators { small_settings }
+import ./helpers { at }
 
 data Reply { body: Str }
 

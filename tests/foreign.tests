@@ -1,6 +1,7 @@
 import breaker { Breaker, Settings, Ticket, snapshot }
 import random
-import ./helpers { at, judge, make_calls, new_breaker, opened, small_settings }
+import ./generators { draw_event, small_settings }
+import ./helpers { at, judge, make_calls, new_breaker, opened }
 
 const settings = Settings { failure_limit: 1, cool_down: 10s, trials: 1, trial_timeout: 5s }
 
@@ -54,29 +55,33 @@ test "a ticket counts only with the breaker that issued it" (seed: u64) {
 
   for _ in 0..150 {
     edit chosen = breakers[rng.below(breakers.size)]
-    match rng.below(20) {
-      0..=7 => {
+
+    // Now and then a breaker is replaced, with its tickets still out.
+    if rng.below(20) == 0 {
+      chosen = Numbered { number: made, circuit: new_breaker(alike) }
+      made += 1
+    }
+
+    // Most results here are foreign, so it takes more failures to open a breaker.
+    event = draw_event(edit rng, now, out.size, returns_unused, fails_one_in: 2)
+    match event {
+      :ask => {
         ticket = chosen.circuit.ask(at(now)) catch _ { continue }
         out.push(Issued { issuer: chosen.number, ticket })
       }
-      8..=15 => if not out.is_empty() {
-        Issued { issuer, ticket } = out.remove(rng.below(out.size))
+      :record(index, _) | :return_unused(index) => {
+        Issued { issuer, ticket } = out.remove(index)
         before = snapshot(chosen.circuit)
-        is_foreign = if returns_unused and rng.below(3) == 0 {
-          chosen.circuit.return_unused(ticket, at(now)) == :foreign
-        } else {
-          status = if rng.below(2) == 0 { 500 } else { 200 }
+        is_foreign = if event is :record(_, status) {
           chosen.circuit.record(ticket, status, at(now)) == :foreign
+        } else {
+          chosen.circuit.return_unused(ticket, at(now)) == :foreign
         }
 
         expect is_foreign == (issuer != chosen.number)
         if issuer != chosen.number { expect snapshot(chosen.circuit) == before }
       }
-      16 => {
-        chosen = Numbered { number: made, circuit: new_breaker(alike) }
-        made += 1
-      }
-      else => now = max(now + (rng.below(5) - 1) * 1s, 0s)
+      :set_time(elapsed) => now = elapsed
     }
   }
 }

@@ -5,7 +5,8 @@ import breaker {
   Acceptance, Breaker, Counts, Rates, Receipt, Refusal, Settings, SlowCalls, State, Ticket,
 }
 import random
-import ./helpers { at, counts, new_breaker, small_settings }
+import ./generators { draw_event, small_settings }
+import ./helpers { at, counts, new_breaker }
 
 data Result { time: Int, has_failed: Bool, is_slow: Bool }
 
@@ -143,22 +144,17 @@ fn compare_with_model(
   var state = State.closed, changes = Set<(State, State)>()
 
   for _ in 0..150 {
-    match rng.below(10) {
-      0..=3 => ask_both(edit circuit, edit model, now, edit tickets, edit numbers)
-      4..=7 => if not tickets.is_empty() {
-        index = rng.below(tickets.size)
-        ticket = tickets.remove(index)
-        number = numbers.remove(index)
-        if returns_unused and rng.below(3) == 0 {
-          expect circuit.return_unused(ticket, at(now * 1s)) == model.return_unused(number, now)
-        } else {
-          has_failed = rng.below(3) == 0
-          receipt = circuit.record(ticket, if has_failed { 500 } else { 200 }, at(now * 1s))
-          expect receipt == model.record(number, has_failed, now)
-        }
+    match draw_event(edit rng, now * 1s, tickets.size, returns_unused) {
+      :ask => ask_both(edit circuit, edit model, now, edit tickets, edit numbers)
+      :record(index, status) => {
+        receipt = circuit.record(tickets.remove(index), status, at(now * 1s))
+        expect receipt == model.record(numbers.remove(index), status == 500, now)
       }
-      // Time mostly goes forward.
-      else => now = max(now + rng.below(5) - 1, 0)
+      :return_unused(index) => {
+        acceptance = circuit.return_unused(tickets.remove(index), at(now * 1s))
+        expect acceptance == model.return_unused(numbers.remove(index), now)
+      }
+      :set_time(elapsed) => now = elapsed.seconds()
     }
 
     expect circuit.state(at(now * 1s)) == model.state_at(now)

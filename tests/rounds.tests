@@ -2,7 +2,8 @@
 
 import breaker { Breaker, Settings, Ticket }
 import random
-import ./helpers { at, make_calls, new_breaker, opened, small_settings }
+import ./generators { small_settings }
+import ./helpers { at, make_calls, new_breaker, opened }
 
 const settings = Settings { failure_limit: 1, cool_down: 1s }
 
