@@ -139,15 +139,15 @@ END
 
 report=$(stet test src/guard_*.stet 2>&1) || fail 'the examples should work as shown:'
 
-# The README's figures for outages are tested in tests/rates.tests, with a copy of its settings.
+# The README's figures for outages are tested in tests/readme_figures.tests, with a copy of its settings.
 cat > src/rates.stet <<END
 $(declarations)
 
-$(sed -n '/^const from_readme/,/^}/p' "$project/tests/rates.tests")
+$(sed -n '/^const from_readme/,/^}/p' "$project/tests/readme_figures.tests")
 
 fn main() {
 $(printf '%s\n' "$rates" | sed 's/^/  /')
-  if settings != from_readme { panic("tests/rates.tests has other settings") }
+  if settings != from_readme { panic("tests/readme_figures.tests has other settings") }
   var payments = Breaker<Reply>.new(judge, settings)
   for reply in [Reply.paid, :declined, :unavailable] {
     payments.record(payments.ask(Clock.monotonic()), reply, Clock.monotonic())

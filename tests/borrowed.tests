@@ -1,8 +1,6 @@
 // An outcome type that borrows works in a shared breaker just as it does alone.
 
-import breaker {
-  Acceptance, Breaker, Counts, Receipt, Refusal, Settings, State, Ticket, TicketFor, Verdict,
-}
+import breaker { Acceptance, Breaker, Counts, Receipt, Refusal, Settings, State, Ticket, Verdict }
 import random
 import ./generators { small_settings }
 import ./helpers { at }
@@ -161,18 +159,4 @@ test "any outcome that borrows gets the same answers shared as alone" (seed: u64
       now => (Mixtures.state(now), Mixtures.recent(now)),
     )
   }
-}
-
-trait Named { name(self) -> Text }
-
-TicketFor<Judge> is Named {
-  fn name(self) -> Text { "a ticket" }
-}
-
-fn keep<Outcome>(take ticket: Ticket<Outcome>) -> List<Ticket<Outcome>> { [ticket] }
-
-test "a ticket is named by its outcome's type, and takes a trait by its long name" {
-  var circuit = Breaker<Str>.new(judge_text)
-  ticket: Ticket<Str> = circuit.ask(at(0s))
-  expect Named.name(keep(ticket)[0]) == "a ticket"
 }

@@ -35,3 +35,18 @@ pub fn opened(settings: Settings, id: Int? = none) -> Breaker<Int> {
   make_calls(edit circuit, List.filled(limit, 500))
   circuit
 }
+
+// Makes 200 calls a second, first the good ones and then the failures. Returns when the next is
+// due.
+pub fn run_into_outage(
+  edit circuit: Breaker<Int>,
+  good: Size,
+  failures: Size,
+  start: Duration = 0s,
+) -> Duration {
+  for number in 0..good + failures {
+    make_calls(edit circuit, [if number < good { 200 } else { 500 }], start + number * 5ms)
+  }
+
+  start + (good + failures) * 5ms
+}

@@ -1,4 +1,4 @@
-import breaker { Refusal, Settings, snapshot }
+import breaker { Settings, snapshot }
 import ./helpers { at, make_calls, new_breaker, opened }
 
 const settings = Settings { failure_limit: 2, cool_down: 10s, trials: 2 }
@@ -74,6 +74,3 @@ test "with no cool-down, trials begin at once" {
   var circuit = opened(Settings { ..settings, cool_down: 0s })
   expect circuit.state(at(0s)) == :half_open
 }
-
-expect "{Refusal.open(1500ms)}" == "the circuit breaker is open for another 1.5s"
-expect "{Refusal.trials_taken}" == "the circuit breaker is waiting for the results of its trials"

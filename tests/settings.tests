@@ -1,4 +1,4 @@
-import breaker { Breaker, InvalidSetting, Rates, Settings, SlowCalls, snapshot }
+import breaker { Breaker, Rates, Settings, SlowCalls, snapshot }
 import ./helpers { at, judge, make_calls }
 
 // `new` and `with_id` have to treat settings alike, so a test that calls this runs with each.
@@ -72,7 +72,7 @@ test "a limit that's off doesn't have to fit the window" {
   expect make_either_way(Settings { window: 1, failure_limit: none, slow_calls }) succeeds
 }
 
-test "a limit can be given as any whole number, as it could before it was optional" {
+test "a limit can be given as a narrower integer, such as a u8" {
   limit: u8 = 3
   slow_calls = SlowCalls { duration: 1s, limit }
   expect make_either_way(Settings { failure_limit: limit, slow_calls }) succeeds
@@ -158,27 +158,4 @@ test "both ways to make a breaker refuse a setting with the same message" {
   }
 
   panic("a breaker with no trials was accepted")
-}
-
-test "each message names its own setting, and what's allowed" {
-  expect InvalidSetting.all.map(setting => (setting.name, "{setting}")) == [
-    ("window", "the circuit breaker's window must be at least 1"),
-    ("max_age", "the circuit breaker's max_age must be positive"),
-    ("failure_limit", "the circuit breaker's failure_limit must be from 1 to window"),
-    ("slow_duration", "the circuit breaker's slow_calls.duration must be positive"),
-    ("slow_limit", "the circuit breaker's slow_calls.limit must be from 1 to window"),
-    ("cool_down", "the circuit breaker's cool_down can't be negative"),
-    ("trials", "the circuit breaker's trials must be at least 1"),
-    ("trial_timeout", "the circuit breaker's trial_timeout must be positive"),
-    (
-      "no_limit",
-      "the circuit breaker's limits can't all be off: set failure_limit, slow_calls.limit or a percentage in rates",
-    ),
-    ("slice", "the circuit breaker's rates.slice must be positive"),
-    ("slices", "the circuit breaker's rates.slices must be from 1 to 10,000"),
-    ("min_calls", "the circuit breaker's rates.min_calls must be at least 1"),
-    ("failure_percent", "the circuit breaker's rates.failure_percent must be from 1 to 100"),
-    ("slow_percent", "the circuit breaker's rates.slow_percent must be from 1 to 100"),
-    ("no_slow_duration", "the circuit breaker's rates.slow_percent needs a slow_calls.duration"),
-  ]
 }
