@@ -9,11 +9,11 @@ this grant below the package's entry in your package.stet, or else give the ids 
 [Making a breaker](#making-a-breaker)). If your program says `must not panic`, first see
 [Where it can't be used](#where-it-cant-be-used).
 
-```
+```text example=grant
   may use Random.bytes
 ```
 
-```stet
+```stet example=first
 import local/breaker { Breaker, Settings, SlowCalls, Verdict }
 
 type Reply = paid | declined | unavailable
@@ -58,7 +58,7 @@ To share one breaker among tasks or cores, put it behind a port. Then write `Pay
 is held during your own call. Your judge does run under the lock, so a panic in it ends the whole
 program, even from an isolated task. Outcomes may borrow, as a `Str` does, just as they may alone.
 
-```stet
+```stet example=sharing
 locked port Payments = Breaker<Reply> { ask, record, return_unused, state, recent }
 ```
 
@@ -68,7 +68,7 @@ the answer, hand it to `return_unused`. It counts as no call at all, and if it w
 next caller can have its place at once. Dropping a trial's ticket instead abandons the trial, which
 with the default settings can mean 90 seconds of refusals.
 
-```stet
+```stet example=unused
 ticket = payments.ask(Clock.monotonic())
 if has_hung_up() {
   payments.return_unused(ticket, Clock.monotonic())
@@ -87,7 +87,7 @@ and a round can send any number of calls to a provider that's still down.
 If no count suits both your busy and your quiet hours, import `Rates` too. These settings open the
 breaker when half of the last minute's calls have failed, or 1,000 have failed in a row.
 
-```stet
+```stet example=rates
 settings = Settings {
   window: 1000,
   failure_limit: 1000,
@@ -114,7 +114,7 @@ failures among the last 20 results still open the breaker. To go by rates alone,
 To choose a percentage, or to explain an opening, read the numbers that the rates go by. Rates with
 no percentage only watch.
 
-```stet
+```stet example=reading
 if payments.recent(Clock.monotonic()) is some(recent) {
   Console.print("of {recent.calls} calls, {recent.failures} failed and {recent.slow_calls} were slow")
 }
@@ -298,7 +298,7 @@ their arguments. It also rejects a program that reuses, copies, forges or alters
 to a breaker of another outcome type, or copies a breaker, and test/misuse.sh tries each of those
 misuses.
 
-test/readme.sh runs this page's examples, and checks that they count each call, whether it returns or
+test/readme_*.sh run this page's examples, and check that they count each call, whether it returns or
 fails. test/limits.sh tries each place where a breaker can't be used, and what to do instead.
 
 The defaults, the messages, the grant and sharing through a port are only tested. So are the figures

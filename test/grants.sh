@@ -2,16 +2,7 @@
 # Grants only bind a package that another project has added, so this makes such a project. It checks
 # which way of making a breaker needs which grant, and runs each with the real random numbers.
 set -eu
-
-work=$(mktemp -d)
-trap 'rm -rf "$work"' EXIT
-
-# The other scripts write in the project's folder as this runs, so it adds a copy of the sources.
-mkdir "$work/breaker" "$work/user"
-cp ./*.stet "$work/breaker"
-cd "$work/user"
-stet new . tool empty > /dev/null
-stet add ../breaker local/breaker > /dev/null
+. test/support/user_project.sh
 
 # Runs a program that makes two breakers by the given closure, and hands the first a ticket of each.
 run() {
@@ -30,11 +21,6 @@ fn main() {
 }
 END
   report=$(stet run 2>&1)
-}
-
-fail() {
-  printf '%s\n' "$1" "$report"
-  exit 1
 }
 
 tells_tickets_apart() { run "$1" && [ "$report" = '[foreign, counted] closed' ]; }

@@ -2,16 +2,7 @@
 # README.md lists where a breaker can't be used. This checks that each limit is still there, and that
 # what it says to do instead works.
 set -eu
-
-work=$(mktemp -d)
-trap 'rm -rf "$work"' EXIT
-
-# The other scripts write in the project's folder as this runs, so it adds a copy of the sources.
-mkdir "$work/breaker" "$work/user"
-cp ./*.stet "$work/breaker"
-cd "$work/user"
-stet new . tool empty > /dev/null
-stet add ../breaker local/breaker > /dev/null
+. test/support/user_project.sh
 
 # Writes a program that has the given lines.
 program() {
@@ -23,19 +14,9 @@ fn judge(verdict: Verdict) -> Verdict { verdict }
 END
 }
 
-fail() {
-  printf '%s\n' "$1" "$report"
-  exit 1
-}
-
 # Expects the command to fail with the given words, so that a typo in the program can't pass.
 refuses() {
   if report=$(stet "$1" 2>&1) || ! echo "$report" | grep -q "$2"; then fail "expected $2:"; fi
-}
-
-prints() {
-  report=$(stet run 2> errors) || report=$(cat errors)
-  [ "$report" = "$1" ] || fail "expected $1:"
 }
 
 calls='fn main() {
