@@ -515,7 +515,7 @@ internal fn keeps_reading_until_closed(
   true
 }
 
-// ---- Ids ----
+// ---- Ids and their effect ----
 
 // An id only says whose ticket it is. Two breakers that are alike but for their ids have the same
 // state, give the same answer to an `ask`, and are then still alike.
