@@ -3,7 +3,7 @@
 import breaker { Breaker, Rates, Settings }
 import ./helpers { at, counts, make_calls, new_breaker, run_into_outage }
 
-// test/readme.sh checks that these are the ones in README.md.
+// test/readme_rates.sh checks that these are the ones in README.md.
 const from_readme = Settings {
   window: 1000,
   failure_limit: 1000,
